@@ -1,0 +1,66 @@
+// What each block charges, and how an automatic price finds its level. Money is in cents.
+import ./streets { Block, block_count }
+
+pub const top_price = 800
+pub const price_step = 25
+
+// An automatic price only falls once its block is this many points under the target, so that it can
+// come to rest.
+pub const slack = 15
+
+// A price is for one hour.
+pub type Price = Int where 0 <= it <= top_price
+pub type Percent = Int where 0 <= it <= 100
+
+pub data Meter { price: Price = 0, is_automatic: Bool = false }
+
+// `spaces` counts a block's spaces that aren't gardens, and `taken` counts the cars in those.
+pub data Occupancy { taken: Size, spaces: Size }
+
+pub type Meters { pub readonly blocks: List<Meter>, pub target: Percent = 80 }
+  where blocks.size == block_count
+
+pub fn Meters.new() -> Meters { Meters { blocks: List.filled(block_count, Meter {}) } }
+
+pub fn Meters.price(self, block: Block) -> Price { @blocks[block].price }
+
+// A painted price stays as it is until the block is painted again.
+pub fn Meters.paint(edit self, block: Block, price: Price) {
+  claim @blocks[block] == Meter { price, is_automatic: false }
+  claim every other in 0..block_count { other == block or @blocks[other] == (old @blocks)[other] }
+
+  @blocks[block] = Meter { price }
+}
+
+pub fn Meters.automate(edit self, block: Block) {
+  claim @blocks[block].is_automatic
+  claim every other in 0..block_count { @blocks[other].price == (old @blocks)[other].price }
+
+  @blocks[block].is_automatic = true
+}
+
+// Moves a block's price by one step, if it's automatic and its occupancy is off the target.
+pub fn Meters.review(edit self, block: Block, occupancy: Occupancy) {
+  spec before = (old @blocks)[block]
+  spec is_over = occupancy.taken * 100 > (old @target) * occupancy.spaces
+  spec is_under = occupancy.taken * 100 < (old @target - slack) * occupancy.spaces
+
+  claim (@price(block) > before.price)
+    == (before.is_automatic and is_over and before.price < top_price)
+  claim (@price(block) < before.price) == (before.is_automatic and is_under and before.price > 0)
+
+  // Nobody comes back to a sudden jump, or pays more on a block that stood empty.
+  claim (@price(block) - before.price).abs() <= 25
+  claim if occupancy.taken == 0 { @price(block) <= before.price }
+
+  claim @blocks[block].is_automatic == before.is_automatic and @target == old @target
+  claim every other in 0..block_count { other == block or @blocks[other] == (old @blocks)[other] }
+
+  meter = @blocks[block]
+  if not meter.is_automatic { return }
+  if occupancy.taken * 100 > @target * occupancy.spaces {
+    @blocks[block].price = min(meter.price + price_step, top_price)
+  } else if occupancy.taken * 100 < (@target - slack) * occupancy.spaces {
+    @blocks[block].price = max(meter.price - price_step, 0)
+  }
+}
