@@ -1,0 +1,160 @@
+// Every car and every space. Other modules decide what the drivers do, but can only do it through
+// these methods, so the rules here hold whatever they decide.
+import ./clock { Tick }
+import ./driver { Driver }
+import ./meters { Meters, Occupancy }
+import ./streets { Block, Heading, Space, space_count, spaces_per_block }
+import ./trip { Trip }
+
+// A car's place in `Town.cars`. Once it has gone, a later car may take that place.
+pub type CarId = Size
+
+// A driver is arriving until they've gone by their door, and is circling from then on.
+pub type Purpose = through | arriving | circling | leaving | giving_up
+
+pub data Stay { space: Space, since: Tick, until: Tick }
+
+// Every car is driving, parked or gone.
+pub type Stage = driving(Purpose) | parked(Stay) | gone
+
+// `speed` is how far the car went in the last tick, and `paid` is all that its driver has paid.
+pub data Car { driver: Driver, trip: Trip, stage: Stage, speed: Size = 0, paid: Size = 0 }
+
+// A space that's marked as a garden is planted as soon as its last car has left.
+pub data Spot { car: CarId? = none, is_garden: Bool = false }
+
+pub type Town {
+  pub readonly cars: List<Car> = [],
+  pub readonly spots: List<Spot>,
+  pub readonly arrived: Int = 0,
+  pub readonly departed: Int = 0,
+} where spots.size == space_count
+  // A space holds one car: each parked car is the very one that its space names.
+  claim every id, car in @cars {
+    if car.space() is some(space) { @spots[space].car == id }
+  }
+  // No space is held by a car that isn't in it.
+  claim every space, spot in @spots {
+    if spot.car is some(id) { id < @cars.size and @cars[id].space() == space }
+  }
+  // No car is lost or made up.
+  claim @arrived == @cars.count(Car.is_driving) + @cars.count(Car.is_parked) + @departed
+  // Nobody pays beyond their budget.
+  claim every car in @cars { car.paid <= car.driver.budget() }
+
+pub fn Car.is_driving(self) -> Bool { @stage is :driving(_) }
+
+pub fn Car.is_parked(self) -> Bool { @stage is :parked(_) }
+
+pub fn Car.space(self) -> Space? {
+  if @stage is :parked(stay) { stay.space } else { none }
+}
+
+pub fn Car.is_searching(self) -> Bool { @stage is :driving(:arriving | :circling) }
+
+pub fn Spot.is_empty(self) -> Bool { @car is none and not @is_garden }
+
+pub fn Town.new() -> Town { Town { spots: List.filled(space_count, Spot {}) } }
+
+// ## Driving
+
+pub fn Town.admit(edit self, driver: Driver) -> ignorable CarId {
+  claim result < @cars.size and @cars[result].is_driving() and @cars[result].driver == driver
+  claim @cars[result].trip.sightings.is_empty()
+  claim @arrived == old @arrived + 1 and @departed == old @departed
+
+  purpose: Purpose = if driver.errand is none { :through } else { :arriving }
+  car = Car { driver, trip: Trip(driver.entrance, 0), stage: :driving(purpose) }
+  @arrived += 1
+  if @cars.find_where(other => other.stage is :gone) is some(id) {
+    @cars[id] = car
+    return id
+  }
+
+  @cars.push(car)
+  @cars.size - 1
+}
+
+// Moves a car on. If its driver is searching and comes up to a space, they note how it is, and that
+// space is returned.
+pub fn Town.drive(edit self, id: CarId, distance: Size, meters: Meters) -> Space? {
+  require id < @cars.size and @cars[id].is_driving()
+
+  edit car = @cars[id]
+  car.speed = distance
+  space = try car.trip.roll(distance)
+  if not car.is_searching() { return none }
+  car.trip.note(space, meters.price(streets.block_of(space)), @spots[space].is_empty())
+  space
+}
+
+pub fn Town.signal(edit self, id: CarId, heading: Heading) { @cars[id].trip.signal = heading }
+
+pub fn Town.set_purpose(edit self, id: CarId, purpose: Purpose) {
+  require id < @cars.size and @cars[id].is_driving()
+
+  @cars[id].stage = :driving(purpose)
+}
+
+pub fn Town.depart(edit self, id: CarId) {
+  require id < @cars.size and @cars[id].is_driving()
+
+  @cars[id].stage = :gone
+  @departed += 1
+}
+
+// ## Parking
+
+// Parks a car and charges its driver. Returns false if the space isn't empty, or costs too much.
+pub fn Town.park(edit self, id: CarId, space: Space, meters: Meters, now: Tick) -> Bool {
+  require id < @cars.size and @cars[id].is_driving()
+  spec before = (old @cars)[id]
+  spec spot = (old @spots)[space]
+  spec price = meters.price(streets.block_of(space))
+
+  claim if before.driver.errand is some(errand) {
+    result
+        == (spot.car is none
+          and not spot.is_garden
+          and before.paid + errand.fee(price) <= errand.budget)
+      and (not result or @cars[id].paid == before.paid + errand.fee(price))
+  }
+
+  claim if result { @cars[id].space() == space } else { identical(self, old self) }
+
+  errand = @cars[id].driver.errand else return false
+  fee = errand.fee(meters.price(streets.block_of(space)))
+  if not @spots[space].is_empty() or fee > errand.budget - @cars[id].paid { return false }
+
+  until = now + errand.minutes * clock.ticks_per_minute
+  @spots[space].car = id
+  @cars[id].stage = :parked(Stay { space, since: now, until })
+  @cars[id].paid += fee
+  true
+}
+
+// Puts a parked car back in the lane beside its space, to drive home.
+pub fn Town.pull_out(edit self, id: CarId) {
+  space = @cars[id].space() else panic("only a parked car can pull out")
+  @spots[space].car = none
+  edit car = @cars[id]
+  car.trip = Trip(streets.lane_of(space), streets.along_of(space))
+  (car.stage, car.speed) = (:driving(:leaving), 0)
+}
+
+pub fn Town.set_garden(edit self, space: Space, is_garden: Bool) {
+  // No car is towed to make a garden.
+  claim @cars == old @cars and @spots[space].is_garden == is_garden
+
+  @spots[space].is_garden = is_garden
+}
+
+pub fn Town.occupancy(self, block: Block) -> Occupancy {
+  claim result.taken <= result.spaces <= spaces_per_block
+
+  spots = @spots[block * spaces_per_block..(block + 1) * spaces_per_block]
+  Occupancy {
+    taken: spots.count(spot => not spot.is_garden and spot.car is not none),
+    spaces: spots.count(spot => not spot.is_garden),
+  }
+}

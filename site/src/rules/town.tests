@@ -1,0 +1,44 @@
+import ./helpers { shopping, visitor }
+
+fn priced(price: meters.Price) -> Meters {
+  var all = Meters()
+  all.paint(0, price)
+  all
+}
+
+test "a second car can have a space only after the first has pulled out" {
+  var town = Town()
+  (first, second) = (town.admit(visitor(shopping)), town.admit(visitor(shopping)))
+  expect town.park(first, 5, Meters(), 0)
+  expect not town.park(second, 5, Meters(), 0)
+  town.pull_out(first)
+  expect town.park(second, 5, Meters(), 0)
+}
+
+test "a driver can spend their whole budget, and not a cent more" {
+  var town = Town()
+  id = town.admit(visitor(shopping))
+  expect not town.park(id, 5, priced(201), 0)
+  expect town.park(id, 5, priced(200), 100)
+  expect town.cars[id].paid == 300
+  expect town.cars[id].stage == :parked(Stay { space: 5, since: 100, until: 1450 })
+}
+
+test "a garden lets its last car finish, and takes no more" {
+  var town = Town()
+  (first, second) = (town.admit(visitor(shopping)), town.admit(visitor(shopping)))
+  expect town.park(first, 5, Meters(), 0) and town.park(second, 6, Meters(), 0)
+  town.set_garden(5, true)
+  expect town.cars[first].is_parked()
+  expect town.occupancy(0) == Occupancy { taken: 1, spaces: 27 }
+  town.pull_out(first)
+  expect not town.park(town.admit(visitor(shopping)), 5, Meters(), 0)
+}
+
+test "a new car takes the place of one that has gone" {
+  var town = Town()
+  first = town.admit(visitor(none))
+  town.depart(first)
+  expect town.admit(visitor(shopping)) == first
+  expect (town.arrived, town.departed, town.cars.size) == (2, 1, 1)
+}
