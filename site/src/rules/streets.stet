@@ -59,6 +59,8 @@ pub fn Lane.to(self) -> Junction {
 
 pub fn Lane.turn(self, heading: Heading) -> Lane { Lane { from: @to(), heading } }
 
+pub fn Lane.opposite(self) -> Lane { @turn(@heading.right().right()) }
+
 // These are the lanes that a car can take next, since nobody makes a U-turn.
 pub fn Lane.onward(self) -> [Lane; 3] {
   [@turn(@heading.right()), @turn(@heading), @turn(@heading.left())]
@@ -69,6 +71,8 @@ pub fn Lane.point(self, along: Int) -> Point {
   (start, distance) = (@from.point(), along - stop_line)
   Point { x: start.x + @heading.dx * distance, y: start.y + @heading.dy * distance }
 }
+
+pub fn Lane.middle(self) -> Point { @point(stop_line + pitch / 2) }
 
 pub fn block_at(column: Int, row: Int) -> Block? {
   if 0 <= column < columns and 0 <= row < rows { row * columns + column } else { none }

@@ -1,0 +1,114 @@
+// How drivers make up their minds. These functions are given a driver's own errand and trip, and
+// never the town, so nobody can act on a space that they haven't passed.
+import ./driver { Driver, Errand }
+import ./streets { Lane, Point, pitch }
+import ./trip { Sighting, Trip }
+
+// Drivers judge their chances by this many of the latest spaces, which is two curbs.
+const recent_spaces = 14
+
+// A driver concludes that the area is too dear after this many empty spaces that they can't afford.
+const dear_spaces_to_give_up = 10
+
+// ## Taking a space
+
+// What a driver makes of a space that they come up to.
+pub type Verdict = unavailable | too_far | too_dear | hoping_for_closer | good_enough
+
+pub fn judge(errand: Errand, trip: Trip, seen: Sighting) -> Verdict {
+  // However long they've looked, nobody settles for more than they can pay or walk.
+  claim if result is :good_enough {
+    seen.is_empty
+      and seen.price * errand.minutes <= errand.budget * 60
+      and errand.walk_from(seen.space) <= errand.tolerance
+  }
+
+  if not seen.is_empty { return :unavailable }
+  walk = errand.walk_from(seen.space)
+  if walk > errand.tolerance { return :too_far }
+  if not errand.can_afford(seen.price) { return :too_dear }
+
+  // A closer space would save about half of the walk. Missing out would mean more driving, which
+  // looks worse the longer that the driver has been at it.
+  chance = chance_of_closer(errand, trip, seen)
+  dread = F64(pitch) * (1.0 + F64(trip.leg()) / 4.0)
+  if chance * F64(walk) / 2.0 > (1.0 - chance) * dread { :hoping_for_closer } else { :good_enough }
+}
+
+// Returns the chance, as the driver sees it, that one of the spaces nearer the door will do.
+fn chance_of_closer(errand: Errand, trip: Trip, seen: Sighting) -> F64 {
+  closer_spaces = F64(errand.walk_from(seen.space) * streets.spaces_per_curb / pitch)
+  chance_of_room = 1.0 - (1.0 - share_usable(errand, trip)).pow(closer_spaces)
+
+  // Prices tend to climb toward a busy door, so a driver who is near their limit is less hopeful.
+  chance_of_room * (1.0 - F64(errand.fee(seen.price)) / F64(errand.budget + 1))
+}
+
+// A driver who has seen nothing yet supposes that one space in four is free.
+fn share_usable(errand: Errand, trip: Trip) -> F64 {
+  recent = trip.sightings[max(trip.sightings.size - recent_spaces, 0)..]
+  usable = recent.count(seen => seen.is_empty and errand.can_afford(seen.price))
+  F64(usable + 1) / F64(recent.size + 4)
+}
+
+// ## Giving up
+
+pub fn is_out_of_patience(errand: Errand, trip: Trip) -> Bool { trip.leg() >= errand.patience }
+
+pub fn is_priced_out(errand: Errand, trip: Trip) -> Bool {
+  trip.sightings.count(seen => seen.is_empty and not errand.can_afford(seen.price))
+    >= dear_spaces_to_give_up
+}
+
+// ## Turning
+
+// Whether this lane goes by the door, on either side of its street.
+pub fn is_door_street(errand: Errand, lane: Lane) -> Bool {
+  lane.middle() == streets.lane_of(errand.door).middle()
+}
+
+pub fn turn_toward_door(driver: Driver, errand: Errand, trip: Trip) -> Lane {
+  goal = streets.lane_of(errand.door).middle()
+  best_turn(trip, none, lane => detour(driver, trip, lane, goal))
+}
+
+pub fn turn_toward_exit(driver: Driver, trip: Trip) -> Lane {
+  best_turn(trip, driver.exit, lane => detour(driver, trip, lane, driver.exit.middle()))
+}
+
+// A circling driver stays near the door and likes right turns, which go around the block. They tire
+// of a curb a little each time that they've tried it, so their loops widen.
+pub fn turn_to_circle(errand: Errand, trip: Trip) -> Lane {
+  door = streets.point_of(errand.door)
+  best_turn(trip, none, lane => {
+    habit = if lane.heading == trip.lane().heading.right() { 450 } else { 0 }
+    tries = trip.route.count(driven => driven == lane)
+    streets.distance(lane.middle(), door) + tries * 400 - habit - promise(errand, trip, lane)
+  })
+}
+
+// Returns how far out of their way a driver would go for this lane, by what they remember of it.
+fn promise(errand: Errand, trip: Trip, lane: Lane) -> Int {
+  block = lane.block() else return -pitch
+  latest = trip.sightings.last_where(seen => streets.block_of(seen.space) == block) else return 0
+  if not errand.can_afford(latest.price) { return -2 * pitch }
+
+  leg = trip.route.find_last_where(driven => driven == lane)
+  had_room = trip.sightings.any(
+    seen => seen.leg == leg and seen.is_empty and errand.walk_from(seen.space) <= errand.tolerance
+  )
+
+  if had_room { pitch } else { 0 }
+}
+
+// Many ways across a grid are equally short. Drivers differ in which they take, so traffic spreads.
+fn detour(driver: Driver, trip: Trip, lane: Lane, goal: Point) -> Int {
+  whim = (driver.number * 7 + trip.leg() / 3 * 5 + Int(lane.heading) * 3) % 4
+  streets.distance(lane.middle(), goal) + whim
+}
+
+// Returns the cheapest lane to take next, of those that stay downtown or are the `exit`.
+fn best_turn(trip: Trip, exit: Lane?, cost: fn(Lane) -> Int) -> Lane {
+  lanes = trip.lane().onward().filter(lane => lane.to().is_downtown() or lane == exit)
+  lanes.min_by(lane => cost(lane)) else panic("every junction has a way on")
+}

@@ -1,0 +1,81 @@
+import ./helpers { shopping, visitor }
+import ./meters { Price }
+import ./streets { Heading, Space }
+
+// Drives to the end of the lane, and notes each of its spaces as `is_empty` says.
+fn drive_lane(edit trip: Trip, price: Price, is_empty: fn(Space) -> Bool) {
+  for _ in 0..72 {
+    if trip.roll(10) is some(space) { trip.note(space, price, is_empty(space)) }
+  }
+}
+
+fn trip_past(block: streets.Block, price: Price, is_empty: Bool) -> Trip {
+  var trip = Trip(streets.lane_around(block, :east), 0)
+  drive_lane(edit trip, price, _ => is_empty)
+  trip
+}
+
+// This space is 72 m short of the shop's door.
+fn offer(price: Price = 0) -> Sighting {
+  Sighting { space: streets.space_at(16, :east, 3), leg: 0, price, is_empty: true }
+}
+
+test "the same space is passed up after an empty street, and taken after a full one" {
+  expect judge(shopping, trip_past(15, 0, true), offer()) == :hoping_for_closer
+  expect judge(shopping, trip_past(15, 0, false), offer()) == :good_enough
+}
+
+test "a driver near the end of their budget takes what they can get" {
+  expect judge(shopping, trip_past(15, 0, true), offer(price: 200)) == :good_enough
+  expect judge(shopping, trip_past(15, 0, true), offer(price: 201)) == :too_dear
+}
+
+test "the space at the door is always taken, and one beyond a driver's walk never is" {
+  trip = trip_past(15, 0, true)
+  expect judge(shopping, trip, Sighting { ..offer(), space: shopping.door }) == :good_enough
+  expect judge(Errand { ..shopping, tolerance: 719 }, trip, offer()) == :too_far
+}
+
+test "a driver who finds nothing goes once around the block" {
+  var trip = trip_past(17, 0, false), turns = List<Heading>()
+  for _ in 0..3 {
+    turns.push(turn_to_circle(shopping, trip).heading)
+    trip.signal = turns.last()
+    drive_lane(edit trip, 0, _ => false)
+  }
+
+  expect turns == [:south, :west, :north]
+}
+
+test "a driver doesn't go around a block that they can't afford" {
+  expect turn_to_circle(shopping, trip_past(17, 800, true)).block() != 17
+}
+
+test "only empty spaces that cost too much price a driver out" (is_empty: Bool) {
+  price: Price = each(200, 201)
+  var trip = trip_past(16, price, is_empty)
+  expect not is_priced_out(shopping, trip)
+  trip.signal = :east
+  drive_lane(edit trip, price, _ => is_empty)
+  expect is_priced_out(shopping, trip) == (is_empty and price == 201)
+}
+
+test "a driver finds any door from any entrance" (door: Space, gate: u8, number: u8) {
+  errand = Errand { ..shopping, door }
+  var trip = Trip(streets.entrances[gate % 28], 0)
+  while not is_door_street(errand, trip.lane()) {
+    expect trip.leg() <= 14
+    trip.signal = turn_toward_door(visitor(errand, number: number), errand, trip).heading
+    _ = trip.roll(pitch + 1)
+  }
+}
+
+test "a driver finds any exit from any space" (space: Space, gate: u8, number: u8) {
+  driver = Driver { ..visitor(none, number: number), exit: streets.entrances[gate % 28].opposite() }
+  var trip = Trip(streets.lane_of(space), 0)
+  while trip.lane() != driver.exit {
+    expect trip.leg() <= 16
+    trip.signal = turn_toward_exit(driver, trip).heading
+    _ = trip.roll(pitch + 1)
+  }
+}
