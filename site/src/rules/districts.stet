@@ -1,0 +1,40 @@
+// What stands on each block, and when people come to it.
+import ./streets { Block }
+
+// At its busiest, a block of this kind draws `visits` drivers an hour. That's at the hour `peak`,
+// and the crowd has mostly gone `spread` hours either side of it. `stay` is a typical visit, in
+// minutes.
+pub table Use | place: Str        | visits: F64 | peak: F64 | spread: F64 | stay: Int {
+  homes       | "a friend's home" | 3.0         | 19.0      | 6.0         | 170
+  offices     | "a meeting"       | 13.0        | 9.5       | 3.0         | 150
+  hall        | "City Hall"       | 75.0        | 9.5       | 3.0         | 70
+  shops       | "the shops"       | 12.0        | 14.5      | 4.5         | 70
+  market      | "the market"      | 125.0       | 12.5      | 3.2         | 80
+  library     | "the library"     | 26.0        | 16.0      | 2.5         | 90
+  park        | "the park"        | 10.0        | 15.0      | 3.5         | 80
+  diners      | "a meal"          | 24.0        | 19.0      | 4.2         | 90
+  theater     | "the theater"     | 70.0        | 19.5      | 2.2         | 140
+}
+
+const plan: [[Use; streets.columns]; streets.rows] = [
+  [:homes, :offices, :offices, :homes, :shops, :homes, :homes],
+  [:offices, :hall, :offices, :park, :diners, :theater, :homes],
+  [:homes, :shops, :shops, :shops, :shops, :diners, :diners],
+  [:homes, :shops, :market, :diners, :homes, :library, :homes],
+  [:homes, :homes, :shops, :homes, :homes, :park, :homes],
+]
+
+pub fn use_of(block: Block) -> Use { plan[block / streets.columns][block % streets.columns] }
+
+pub fn Use.visits_at(self, hour: F64) -> F64 { @visits * bell(hour, @peak, @spread) }
+
+// Through traffic has a rush hour in the morning and another in the evening.
+pub fn through_cars_at(hour: F64) -> F64 {
+  20.0 + 75.0 * bell(hour, 13.5, 7.0) + 70.0 * (bell(hour, 8.0, 1.5) + bell(hour, 17.5, 1.5))
+}
+
+// This is 1.0 at the peak, and falls away on both sides, across midnight too.
+fn bell(hour: F64, peak: F64, spread: F64) -> F64 {
+  apart = min((hour - peak).abs(), 24.0 - (hour - peak).abs()) / spread
+  (-apart * apart).exp()
+}
