@@ -7,8 +7,9 @@ import ./trip { Sighting, Trip }
 // Drivers judge their chances by this many of the latest spaces, which is two curbs.
 const recent_spaces = 14
 
-// A driver concludes that the area is too dear after this many empty spaces that they can't afford.
-const dear_spaces_to_give_up = 10
+fn recent(trip: Trip) -> [Sighting] {
+  trip.sightings[max(trip.sightings.size - recent_spaces, 0)..]
+}
 
 // ## Taking a space
 
@@ -41,23 +42,22 @@ fn chance_of_closer(errand: Errand, trip: Trip, seen: Sighting) -> F64 {
   chance_of_room = 1.0 - (1.0 - share_usable(errand, trip)).pow(closer_spaces)
 
   // Prices tend to climb toward a busy door, so a driver who is near their limit is less hopeful.
-  chance_of_room * (1.0 - F64(errand.fee(seen.price)) / F64(errand.budget + 1))
+  chance_of_room * (1.0 - (F64(errand.fee(seen.price)) / F64(errand.budget + 1)).powi(2))
 }
 
 // A driver who has seen nothing yet supposes that one space in four is free.
 fn share_usable(errand: Errand, trip: Trip) -> F64 {
-  recent = trip.sightings[max(trip.sightings.size - recent_spaces, 0)..]
-  usable = recent.count(seen => seen.is_empty and errand.can_afford(seen.price))
-  F64(usable + 1) / F64(recent.size + 4)
+  usable = recent(trip).count(seen => seen.is_empty and errand.can_afford(seen.price))
+  F64(usable + 1) / F64(recent(trip).size + 4)
 }
 
 // ## Giving up
 
 pub fn is_out_of_patience(errand: Errand, trip: Trip) -> Bool { trip.leg() >= errand.patience }
 
+// Two curbs in a row that cost too much tell a driver that this part of town isn't for them.
 pub fn is_priced_out(errand: Errand, trip: Trip) -> Bool {
-  trip.sightings.count(seen => seen.is_empty and not errand.can_afford(seen.price))
-    >= dear_spaces_to_give_up
+  recent(trip).count(seen => not errand.can_afford(seen.price)) == recent_spaces
 }
 
 // ## Turning

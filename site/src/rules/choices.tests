@@ -51,13 +51,15 @@ test "a driver doesn't go around a block that they can't afford" {
   expect turn_to_circle(shopping, trip_past(17, 800, true)).block() != 17
 }
 
-test "only empty spaces that cost too much price a driver out" (is_empty: Bool) {
+test "two curbs that cost too much price a driver out, whether or not they have room" (
+  is_empty: Bool,
+) {
   price: Price = each(200, 201)
   var trip = trip_past(16, price, is_empty)
   expect not is_priced_out(shopping, trip)
   trip.signal = :east
   drive_lane(edit trip, price, _ => is_empty)
-  expect is_priced_out(shopping, trip) == (is_empty and price == 201)
+  expect is_priced_out(shopping, trip) == (price == 201)
 }
 
 test "a driver finds any door from any entrance" (door: Space, gate: u8, number: u8) {

@@ -3,7 +3,7 @@
 
 // The page runs this many ticks in a real second.
 pub const ticks_per_second = 30
-pub const ticks_per_minute = 15
+pub const ticks_per_minute = 20
 pub const ticks_per_hour = 60 * ticks_per_minute
 pub const ticks_per_day = 24 * ticks_per_hour
 

@@ -49,12 +49,12 @@ fn Demand.errand(edit self, block: Block) -> Errand {
   minutes: Minutes = @rng.between(stay / 2, stay * 3 / 2) / 5 * 5
 
   // Many people can spare a dollar or two an hour, and a few hardly mind what it costs.
-  cents_an_hour = 75 + (-300.0 * (1.0 - @rng.float()).ln()).to_int_clamped(0, 1500)
+  cents_an_hour = 50 + (-300.0 * (1.0 - @rng.float()).ln()).to_int_clamped(0, 1500)
   Errand {
     door: block * streets.spaces_per_block + @rng.below(streets.spaces_per_block),
     minutes,
     budget: (cents_an_hour * minutes / 60).ceil_div(25) * 25,
-    tolerance: @rng.between(8, 22) * 100,
+    tolerance: @rng.between(7, 18) * 100,
     patience: @rng.between(22, 40),
   }
 }

@@ -5,15 +5,15 @@ import ./streets { Block }
 // and the crowd has mostly gone `spread` hours either side of it. `stay` is a typical visit, in
 // minutes.
 pub table Use | place: Str        | visits: F64 | peak: F64 | spread: F64 | stay: Int {
-  homes       | "a friend's home" | 3.0         | 19.0      | 6.0         | 170
-  offices     | "a meeting"       | 13.0        | 9.5       | 3.0         | 150
-  hall        | "City Hall"       | 75.0        | 9.5       | 3.0         | 70
-  shops       | "the shops"       | 12.0        | 14.5      | 4.5         | 70
-  market      | "the market"      | 125.0       | 12.5      | 3.2         | 80
-  library     | "the library"     | 26.0        | 16.0      | 2.5         | 90
-  park        | "the park"        | 10.0        | 15.0      | 3.5         | 80
-  diners      | "a meal"          | 24.0        | 19.0      | 4.2         | 90
-  theater     | "the theater"     | 70.0        | 19.5      | 2.2         | 140
+  homes       | "a friend's home" | 2.4         | 18.0      | 7.0         | 240
+  offices     | "a meeting"       | 10.0        | 9.0       | 2.5         | 210
+  hall        | "City Hall"       | 66.0        | 9.5       | 2.8         | 120
+  shops       | "the shops"       | 8.0         | 14.5      | 4.5         | 110
+  market      | "the market"      | 105.0       | 13.0      | 3.2         | 120
+  library     | "the library"     | 36.0        | 16.0      | 2.2         | 140
+  park        | "the park"        | 7.0         | 15.0      | 3.5         | 110
+  diners      | "a meal"          | 15.0        | 19.0      | 4.2         | 130
+  theater     | "the theater"     | 72.0        | 19.5      | 2.2         | 170
 }
 
 const plan: [[Use; streets.columns]; streets.rows] = [
@@ -30,7 +30,7 @@ pub fn Use.visits_at(self, hour: F64) -> F64 { @visits * bell(hour, @peak, @spre
 
 // Through traffic has a rush hour in the morning and another in the evening.
 pub fn through_cars_at(hour: F64) -> F64 {
-  20.0 + 75.0 * bell(hour, 13.5, 7.0) + 70.0 * (bell(hour, 8.0, 1.5) + bell(hour, 17.5, 1.5))
+  25.0 + 55.0 * bell(hour, 13.5, 7.0) + 50.0 * (bell(hour, 8.0, 1.5) + bell(hour, 17.5, 1.5))
 }
 
 // This is 1.0 at the peak, and falls away on both sides, across midnight too.

@@ -17,7 +17,7 @@ pub data Meter { price: Price = 0, is_automatic: Bool = false }
 // `spaces` counts a block's spaces that aren't gardens, and `taken` counts the cars in those.
 pub data Occupancy { taken: Size, spaces: Size }
 
-pub type Meters { pub readonly blocks: List<Meter>, pub target: Percent = 80 }
+pub type Meters { pub readonly blocks: List<Meter>, pub target: Percent = 85 }
   where blocks.size == block_count
 
 pub fn Meters.new() -> Meters { Meters { blocks: List.filled(block_count, Meter {}) } }

@@ -12,8 +12,8 @@ const cars_per_lane = (pitch - 2 * streets.stop_line) / gap + 1
 
 // Half of the cycle is about the time that a block takes, and neighboring lights alternate. So a
 // car that goes straight on rides a green wave.
-const light_cycle = 104
-const green_ticks = 40
+const light_cycle = 88
+const green_ticks = 36
 
 pub fn is_green(junction: Junction, heading: Heading, now: Tick) -> Bool {
   turn = junction.column + junction.row + Int(heading)

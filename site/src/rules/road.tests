@@ -16,8 +16,8 @@ test "crossing streets are never green together, and each gets its turn" (block:
   junction = streets.lane_around(block, :east).from
   ticks = List.filled_by(light_cycle, now => now)
   expect not ticks.any(now => is_green(junction, :east, now) and is_green(junction, :north, now))
-  expect ticks.count(now => is_green(junction, :west, now)) == 40
-  expect ticks.count(now => is_green(junction, :south, now)) == 40
+  expect ticks.count(now => is_green(junction, :west, now)) == 36
+  expect ticks.count(now => is_green(junction, :south, now)) == 36
 }
 
 test "a car keeps its distance from the nearest one ahead, and ignores those behind" {
@@ -25,7 +25,7 @@ test "a car keeps its distance from the nearest one ahead, and ignores those beh
 }
 
 test "a red light stops every car but one that's turning right" {
-  (green, red) = (0, 52)
+  (green, red) = (0, 44)
   expect Road().room_ahead(at_the_line(:east), green) > 0
   expect Road().room_ahead(at_the_line(:east), red) == 0
   expect Road().room_ahead(at_the_line(:north), red) == 0

@@ -21,7 +21,7 @@ test "a driver can spend their whole budget, and not a cent more" {
   expect not town.park(id, 5, priced(201), 0)
   expect town.park(id, 5, priced(200), 100)
   expect town.cars[id].paid == 300
-  expect town.cars[id].stage == :parked(Stay { space: 5, since: 100, until: 1450 })
+  expect town.cars[id].stage == :parked(Stay { space: 5, since: 100, until: 1900 })
 }
 
 test "a garden lets its last car finish, and takes no more" {

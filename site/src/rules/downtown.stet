@@ -1,0 +1,177 @@
+// One downtown in motion. Each tick, it asks every driver what they want, and has the town do it.
+import random { Rng }
+import ./choices
+import ./clock { Tick }
+import ./driver { Driver, Errand }
+import ./meters { Meters }
+import ./road { Road }
+import ./streets { Lane, pitch }
+import ./tally { Outcomes }
+import ./town { Car, CarId, Town }
+
+// Speeds are in decimeters a tick. Anyone who is looking for a space holds up the cars behind.
+const cruising_speed = 17
+const searching_speed = 14
+const acceleration = 3
+
+// A driver picks their turn here, which is just after they've seen a curb's last space.
+const turning_point = pitch - 100
+
+// This is the chance, in each tick, that a driver who is stuck at a junction tries another way.
+const restlessness = 0.02
+
+pub const ticks_per_review = 10 * clock.ticks_per_minute
+
+// `waiting` has the drivers who can't come in yet, because their street is backed up.
+pub type Downtown {
+  pub town: Town,
+  pub meters: Meters,
+  pub readonly outcomes: Outcomes = Outcomes {},
+  pub readonly waiting: List<Driver> = [],
+  road: Road,
+  rng: Rng,
+}
+
+pub fn Downtown.new() -> Downtown {
+  Downtown { town: Town(), meters: Meters(), road: Road(), rng: random.new(1) }
+}
+
+pub fn Downtown.step(edit self, now: Tick, arrivals: [Driver]) {
+  // Whatever else happens in a tick, a price rises only on an automatic block that's fuller than
+  // the target.
+  claim every block in 0..streets.block_count {
+    @meters.price(block) <= (old @meters).price(block) or may_rise(old @meters, old @town, block)
+  }
+
+  if now % ticks_per_review == 0 { review_prices(edit @meters, @town) }
+  @move_cars(now, arrivals)
+}
+
+spec fn may_rise(meters: Meters, town: Town, block: streets.Block) -> Bool {
+  occupancy = town.occupancy(block)
+  meters.blocks[block].is_automatic and occupancy.taken * 100 > meters.target * occupancy.spaces
+}
+
+fn review_prices(edit meters: Meters, town: Town) {
+  for block in 0..streets.block_count { meters.review(block, town.occupancy(block)) }
+}
+
+fn Downtown.move_cars(edit self, now: Tick, arrivals: [Driver]) {
+  claim @meters == old @meters
+
+  @road.survey(@town.cars)
+  @let_in(arrivals)
+  for id in 0..@town.cars.size {
+    match @town.cars[id].stage {
+      :driving(_) => @drive(id, now)
+      :parked(stay) if stay.until <= now => @try_to_pull_out(id, stay.space)
+      :parked(_) | :gone => {}
+    }
+  }
+}
+
+fn Downtown.let_in(edit self, arrivals: [Driver]) {
+  @waiting.extend(arrivals)
+  for driver in replace(edit @waiting, []) {
+    if @road.room_to_enter(driver.entrance) > 0 {
+      id = @town.admit(driver)
+      @road.add(@town.cars[id].trip)
+    } else {
+      @waiting.push(driver)
+    }
+  }
+}
+
+fn Downtown.try_to_pull_out(edit self, id: CarId, space: streets.Space) {
+  if not @road.can_pull_out(streets.lane_of(space), streets.along_of(space)) { return }
+  @town.pull_out(id)
+  @road.add(@town.cars[id].trip)
+}
+
+// ## Driving
+
+fn Downtown.drive(edit self, id: CarId, now: Tick) {
+  if @town.cars[id].trip.along >= turning_point {
+    if not @town.cars[id].trip.lane().to().is_downtown() {
+      @town.depart(id)
+      return
+    }
+
+    @plan_turn(id)
+  }
+
+  leg = @town.cars[id].trip.leg()
+  speed = next_speed(@town.cars[id], @road.room_ahead(@town.cars[id].trip, now))
+  seen = @town.drive(id, speed, @meters)
+  if @town.cars[id].trip.leg() > leg { @road.add(@town.cars[id].trip) }
+  if seen is not none { @consider_parking(id, now) }
+}
+
+// A car slows down as its room runs out, so that it comes gently to a stop.
+fn next_speed(car: Car, room: Int) -> Size {
+  top_speed = if car.stage is :driving(:circling) { searching_speed } else { cruising_speed }
+  min(min(car.speed + acceleration, top_speed), room.ceil_div(2))
+}
+
+fn Downtown.plan_turn(edit self, id: CarId) {
+  trip = @town.cars[id].trip
+  if trip.signal is none {
+    @reconsider_search(id)
+    @town.signal(id, preferred_turn(@town.cars[id]).heading)
+  } else if trip.along == pitch and @rng.chance(restlessness) {
+    @dodge_jam(id)
+  }
+}
+
+fn preferred_turn(car: Car) -> Lane {
+  match (car.stage, car.driver.errand) {
+    (:driving(:arriving), some(errand)) => choices.turn_toward_door(car.driver, errand, car.trip)
+    (:driving(:circling), some(errand)) => choices.turn_to_circle(errand, car.trip)
+    else => choices.turn_toward_exit(car.driver, car.trip)
+  }
+}
+
+// Without this, four full lanes around a block could wait for each other forever.
+fn Downtown.dodge_jam(edit self, id: CarId) {
+  car = @town.cars[id]
+  heading = car.trip.signal else return
+  if not @road.is_full(car.trip.lane().turn(heading)) { return }
+  open = car.trip.lane()
+    .onward()
+    .filter(lane => not @road.is_full(lane) and (lane.to().is_downtown() or not car.is_searching()))
+
+  if @rng.choice(open) is some(lane) { @town.signal(id, lane.heading) }
+}
+
+// ## Searching
+
+fn Downtown.consider_parking(edit self, id: CarId, now: Tick) {
+  car = @town.cars[id]
+  errand = car.driver.errand else return
+  seen = car.trip.sightings.last() else return
+  if choices.judge(errand, car.trip, seen) is not :good_enough { return }
+
+  if @town.park(id, seen.space, @meters, now) {
+    @outcomes.parked += 1
+    @outcomes.walked += errand.walk_from(seen.space)
+    @outcomes.takings += @town.cars[id].paid
+  }
+}
+
+// At the end of each block, a driver who is still looking decides whether to go on.
+fn Downtown.reconsider_search(edit self, id: CarId) {
+  car = @town.cars[id]
+  errand = car.driver.errand else return
+  if not car.is_searching() { return }
+
+  is_past_door = car.stage is :driving(:circling) or choices.is_door_street(errand, car.trip.lane())
+  if is_past_door and choices.is_priced_out(errand, car.trip) {
+    @outcomes.priced_out += 1
+    @town.set_purpose(id, :giving_up)
+  } else if choices.is_out_of_patience(errand, car.trip) {
+    @outcomes.found_nothing += 1
+    @town.set_purpose(id, :giving_up)
+  } else if is_past_door {
+    @town.set_purpose(id, :circling)
+  }
+}

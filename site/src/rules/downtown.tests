@@ -1,0 +1,116 @@
+import ./clock { ticks_per_hour }
+import ./demand { Demand }
+import ./helpers { shopping, visitor }
+import ./tally { Census }
+
+// Runs the usual traffic from one hour to another, and returns the percentage of it that was
+// circling.
+fn run_hours(edit downtown: Downtown, from: Int, to: Int) -> Int {
+  var demand = Demand(1), circling = 0, driving = 0
+  for now in from * ticks_per_hour..to * ticks_per_hour {
+    downtown.step(now, demand.arrivals(now))
+    if now % 60 == 0 {
+      census = Census.of(downtown.town)
+      circling += census.circling
+      driving += census.driving()
+    }
+  }
+
+  tally.percent(circling, driving)
+}
+
+// Lets one driver in, and returns their car as it was in each tick until it had gone.
+fn story_of(edit downtown: Downtown, driver: Driver) -> List<Car> {
+  var story = List<Car>()
+  for now in 0..5 * ticks_per_hour {
+    downtown.step(now, if now == 0 { [driver].list() } else { [] })
+    story.push(downtown.town.cars[0])
+    if downtown.town.departed == 1 { break }
+  }
+
+  story
+}
+
+fn stages(story: [Car]) -> List<Text> {
+  names = story.map(car => match car.stage {
+    :driving(purpose) => Text(purpose.name)
+    :parked(_) => Text("parked")
+    :gone => Text("gone")
+  })
+
+  var changes = List<Text>()
+  for name in names {
+    if changes.last() != name { changes.push(name) }
+  }
+
+  changes
+}
+
+fn all_gardens() -> Downtown {
+  var downtown = Downtown()
+  for space in 0..streets.space_count { downtown.town.set_garden(space, true) }
+  downtown
+}
+
+test "a visitor to an empty town parks by the door, pays, stays and goes home" {
+  var downtown = Downtown()
+  downtown.meters.paint(17, 100)
+  story = story_of(edit downtown, visitor(shopping))
+  expect stages(story) == ["arriving", "parked", "leaving", "gone"]
+  expect story.count(Car.is_parked) == 90 * clock.ticks_per_minute
+
+  // Three spaces short of the door, there's too little left to gain by driving on.
+  expect downtown.outcomes == Outcomes { parked: 1, takings: 150, walked: 3 * streets.space_length }
+}
+
+test "through traffic never stops, and leaves by its own exit" {
+  var downtown = Downtown()
+  story = story_of(edit downtown, visitor(none))
+  expect stages(story) == ["through", "gone"]
+  expect story.last()?.trip.lane() == visitor(none).exit
+}
+
+test "a visitor who finds no space circles, and then gives up" {
+  var downtown = all_gardens()
+  expect stages(story_of(edit downtown, visitor(shopping)))
+    == ["arriving", "circling", "giving_up", "gone"]
+  expect downtown.outcomes == Outcomes { found_nothing: 1 }
+}
+
+test "a visitor who can't afford any space leaves without paying" {
+  var downtown = Downtown()
+  for block in 0..streets.block_count { downtown.meters.paint(block, 225) }
+  expect stages(story_of(edit downtown, visitor(shopping))) == ["arriving", "giving_up", "gone"]
+  expect downtown.outcomes == Outcomes { priced_out: 1 }
+}
+
+test "one empty space changes nothing that a driver does until they pass it" {
+  space: streets.Space = each(9, 10, 11, 16, 17, 18, 24) * 28 + each(3, 10, 17, 24)
+  var without = all_gardens(), with_space = all_gardens()
+  with_space.town.set_garden(space, false)
+  one = story_of(edit without, visitor(shopping))
+  for tick, car in story_of(edit with_space, visitor(shopping)) {
+    if car.trip.is_past(space) { return }
+    expect car == one[tick]
+  }
+}
+
+test "automatic prices cut the circling by a third or more, and turn some people away" {
+  set_time_limit(2m)
+  var free = Downtown(), priced = Downtown()
+  for block in 0..streets.block_count { priced.meters.automate(block) }
+  (free_share, priced_share) = (run_hours(edit free, 8, 15), run_hours(edit priced, 8, 15))
+  expect 20 <= free_share <= 40
+  expect priced_share * 3 <= free_share * 2
+  expect free.outcomes.priced_out == 0 and priced.outcomes.priced_out > 100
+  expect priced.meters.price(23) >= 200 and priced.meters.price(34) == 0
+}
+
+test "even the jam of a downtown with no parking clears once people stop coming" {
+  set_time_limit(2m)
+  var downtown = all_gardens()
+  _ = run_hours(edit downtown, 11, 17)
+  expect Census.of(downtown.town).circling > 100
+  for now in 17 * ticks_per_hour..27 * ticks_per_hour { downtown.step(now, []) }
+  expect downtown.waiting.is_empty() and downtown.town.departed == downtown.town.arrived
+}

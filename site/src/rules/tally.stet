@@ -1,0 +1,36 @@
+// Counts of what's happening in a town, and of what has happened.
+import ./town { Town }
+
+// How many cars are doing each thing right now. `visiting` is those on their way in or out.
+pub data Census { circling: Int = 0, visiting: Int = 0, through: Int = 0, parked: Int = 0 }
+
+pub fn Census.of(town: Town) -> Census {
+  var census = Census {}
+  for car in town.cars {
+    match car.stage {
+      :driving(:circling) => census.circling += 1
+      :driving(:through) => census.through += 1
+      :driving(:arriving | :leaving | :giving_up) => census.visiting += 1
+      :parked(_) => census.parked += 1
+      :gone => {}
+    }
+  }
+
+  census
+}
+
+pub fn Census.driving(self) -> Int { @circling + @visiting + @through }
+
+pub fn Census.circling_percent(self) -> Int { percent(@circling, @driving()) }
+
+// Rounds to the nearest whole number. None out of none is 0.
+pub fn percent(part: Int, whole: Int) -> Int { (part * 100 + whole / 2) / max(whole, 1) }
+
+// Running totals of how searches have ended. `walked` is in decimeters, and `takings` in cents.
+pub data Outcomes {
+  parked: Int = 0,
+  found_nothing: Int = 0,
+  priced_out: Int = 0,
+  walked: Int = 0,
+  takings: Int = 0,
+}
