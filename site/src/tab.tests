@@ -1,0 +1,34 @@
+// Helpers for the tests that open the page. Places are in meters from downtown's northwest junction.
+import test_tabs { BrowserTab, TestColor, css, open_blank_tab, wait }
+
+// The GPU is drawn in software, so it only draws when a test calls `look`.
+pub fn open_town() -> BrowserTab {
+  tab = open_blank_tab()
+  tab.add_gpu()
+  tab.resize(1200, 760)
+  tab.set_gpu_drawing(false)
+  tab.set_frame_rate(10)
+  tab.visit("/")
+  wait(300ms)
+  tab
+}
+
+pub fn look(tab: BrowserTab) {
+  tab.set_gpu_drawing(true)
+  wait(200ms)
+  tab.set_gpu_drawing(false)
+}
+
+// Downtown is 504 by 360 meters, and is centered with at least 24 more on each side.
+pub fn pixel_of(tab: BrowserTab, x: F64, y: F64) -> (F64, F64) {
+  canvas = tab.bounding_box(css("canvas"))
+  scale = min(canvas.width / 552.0, canvas.height / 408.0)
+  (canvas.width / 2.0 + (x - 252.0) * scale, canvas.height / 2.0 + (y - 180.0) * scale)
+}
+
+pub fn color_of(tab: BrowserTab, x: F64, y: F64) -> TestColor {
+  (across, down) = pixel_of(tab, x, y)
+  tab.color_at(css("canvas"), across, down)
+}
+
+pub fn brightness(color: TestColor) -> Int { (Int(color.r) + color.g + color.b) / 3 }
