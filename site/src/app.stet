@@ -4,7 +4,7 @@ import gpu
 import graphics
 import shading { vec2 }
 import ./camera
-import ./scene/scene
+import ./scene/scene { Scene }
 import ./world { World }
 
 var screen: HTMLCanvasElement? = none
@@ -27,6 +27,7 @@ task play {
   run while @has_gpu == true and @screen is some(canvas)
 
   var world = World(1)
+  town = Scene()
   var last_frame = await Window.next_frame()
   loop {
     now = await Window.next_frame()
@@ -35,7 +36,7 @@ task play {
     world.advance(min(now - last_frame, 100.0) / 1000.0)
     last_frame = now
     graphics.resize_to_display(canvas)
-    scene.draw(canvas, camera.fitted(vec2(F32(canvas.width), F32(canvas.height))))
+    town.draw(canvas, camera.fitted(vec2(F32(canvas.width), F32(canvas.height))))
   }
 }
 

@@ -1,4 +1,5 @@
-// Helpers for the tests that open the page. Places are in meters from downtown's northwest junction.
+// Helpers for the tests that open the page. Places are in meters from downtown's northwest
+// junction.
 import test_tabs { BrowserTab, TestColor, css, open_blank_tab, wait }
 
 // The GPU is drawn in software, so it only draws when a test calls `look`.

@@ -17,8 +17,10 @@ pub fn View.cover(self, distance: F32) -> F32 { saturate(0.5 - distance / @pixel
 // Returns how a surface looks in this light, at this place.
 pub fn View.lit(self, color: Rgb, at: Vec2) -> Rgb { backdrop.mix(color * @light, presence(at)) }
 
-// This is 1.0 downtown, and fades to 0.0 across the ring of blocks around it.
+// This is 1.0 downtown. It drops at once beyond the last street, which shows where the meters end,
+// and fades to 0.0 across the next ring of blocks.
 pub fn presence(at: Vec2) -> F32 {
   half = layout.downtown_size / 2
-  smoothstep(82, 0, shapes.box(at - half, half + 4, 10)).powi(3)
+  outside = shapes.box(at - half, half + layout.curb_offset, 6)
+  smoothstep(70, 0, outside).powi(2) * (0.3 + 0.7 * smoothstep(5, 0, outside))
 }
