@@ -1,9 +1,12 @@
 import test_tabs { open_tab, wait }
-import ./tab { brightness, color_of, look, open_town }
+import ./rules/streets
+import ./rules/town { Car, Purpose }
+import ./tab { brightness, color_by, color_in, color_of, is_blue, is_orange, look, open_town }
 
 with test_tabs
 
 test "the streets are dark, the sidewalks are lighter, and the outskirts fade away" {
+  set_time_limit(3m)
   page = open_town()
   look(page)
   expect 30 < brightness(color_of(page, 36.0, -4.0)) < 60
@@ -12,6 +15,7 @@ test "the streets are dark, the sidewalks are lighter, and the outskirts fade aw
 }
 
 test "the park has a pond in its grass, and the theater has a red marquee" {
+  set_time_limit(3m)
   page = open_town()
   look(page)
   pond = color_of(page, 252.0, 108.0)
@@ -20,6 +24,45 @@ test "the park has a pond in its grass, and the theater has a red marquee" {
   expect pond.b > pond.g > pond.r
   expect grass.g > grass.r + 20 and grass.g > grass.b + 20
   expect marquee.r > marquee.g + 60
+}
+
+// Returns some cars with this purpose that are on a straight stretch of a downtown street.
+fn mid_block(cars: [Car], purpose: Purpose) -> List<Car> {
+  found = cars.filter(
+    car => car.stage == :driving(purpose)
+      and car.trip.along > 300
+      and car.trip.lane().block() is not none
+      and car.trip.leg() > 0
+  )
+
+  found[..4].list()
+}
+
+test "each car is drawn where it is, in the color of what it's doing" {
+  set_time_limit(3m)
+  page = open_town()
+  look(page)
+  study = World(1).study
+  opening = study.yours.town
+  for purpose in [Purpose.circling, Purpose.through, Purpose.leaving] {
+    for car in mid_block(opening.cars, purpose) {
+      // The picture is a tick behind, and this is the middle of the car's roof.
+      roof = color_in(page, car.trip.lane(), car.trip.along - car.speed - 4, 1.8)
+      expect (is_orange(roof), is_blue(roof)) == (purpose is :circling, purpose is :through)
+      expect brightness(roof) > 120
+    }
+  }
+
+  for space in 0..streets.space_count by 11 {
+    if opening.spots[space].car is some(id) {
+      :parked(stay) = opening.cars[id].stage else panic("a car in a space is parked")
+      if stay.since < study.now - 12 { expect brightness(color_by(page, space, 5.1)) > 100 }
+    } else if not opening.cars.any(
+      car => car.is_driving() and car.trip.leg() == 0 and car.trip.lane() == streets.lane_of(space)
+    ) {
+      expect brightness(color_by(page, space, 5.1)) < 100
+    }
+  }
 }
 
 test "a browser with no GPU is told what the page needs" {

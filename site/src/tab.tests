@@ -1,14 +1,17 @@
 // Helpers for the tests that open the page. Places are in meters from downtown's northwest
 // junction.
 import test_tabs { BrowserTab, TestColor, css, open_blank_tab, wait }
+import ./rules/streets { Lane, Space }
 
-// The GPU is drawn in software, so it only draws when a test calls `look`.
+// The town opens paused, so it matches `World(1)` until a test presses Play. The GPU is drawn in
+// software, so it only draws when a test calls `look`.
 pub fn open_town() -> BrowserTab {
   tab = open_blank_tab()
   tab.add_gpu()
   tab.resize(1200, 760)
   tab.set_gpu_drawing(false)
   tab.set_frame_rate(10)
+  tab.set_reduced_motion(true)
   tab.visit("/")
   wait(300ms)
   tab
@@ -33,3 +36,25 @@ pub fn color_of(tab: BrowserTab, x: F64, y: F64) -> TestColor {
 }
 
 pub fn brightness(color: TestColor) -> Int { (Int(color.r) + color.g + color.b) / 3 }
+
+pub fn is_orange(color: TestColor) -> Bool {
+  color.r > 170 and color.r > Int(color.b) + 70 and color.g > color.b
+}
+
+pub fn is_blue(color: TestColor) -> Bool { color.b > 130 and color.b > Int(color.r) + 50 }
+
+// Returns the place that's `along` a lane, in decimeters, and `aside` meters right of the center
+// line.
+pub fn place_in(lane: Lane, along: Int, aside: F64) -> (F64, F64) {
+  (point, right) = (lane.point(along), lane.heading.right())
+  (F64(point.x) / 10.0 + F64(right.dx) * aside, F64(point.y) / 10.0 + F64(right.dy) * aside)
+}
+
+pub fn color_in(tab: BrowserTab, lane: Lane, along: Int, aside: F64) -> TestColor {
+  (x, y) = place_in(lane, along, aside)
+  color_of(tab, x, y)
+}
+
+pub fn color_by(tab: BrowserTab, space: Space, aside: F64) -> TestColor {
+  color_in(tab, streets.lane_of(space), streets.along_of(space), aside)
+}

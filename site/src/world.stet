@@ -22,4 +22,7 @@ pub fn World.advance(edit self, seconds: F64) {
   }
 }
 
+// Returns how far the picture is behind the latest tick, as a part of one.
+pub fn World.lag(self) -> F32 { F32(1.0 - @unspent) }
+
 fn World.step(edit self) { @study.step() }

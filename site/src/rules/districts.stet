@@ -20,8 +20,8 @@ const plan: [[Use; streets.columns]; streets.rows] = [
   [:homes, :offices, :offices, :homes, :shops, :homes, :homes],
   [:offices, :hall, :offices, :park, :diners, :theater, :homes],
   [:homes, :shops, :shops, :shops, :shops, :diners, :diners],
-  [:homes, :shops, :market, :diners, :homes, :library, :homes],
-  [:homes, :homes, :shops, :homes, :homes, :park, :homes],
+  [:homes, :library, :homes, :shops, :market, :shops, :homes],
+  [:homes, :park, :homes, :homes, :diners, :homes, :homes],
 ]
 
 pub fn use_of(block: Block) -> Use { plan[block / streets.columns][block % streets.columns] }

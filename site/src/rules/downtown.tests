@@ -103,7 +103,7 @@ test "automatic prices cut the circling by a third or more, and turn some people
   expect 20 <= free_share <= 40
   expect priced_share * 3 <= free_share * 2
   expect free.outcomes.priced_out == 0 and priced.outcomes.priced_out > 100
-  expect priced.meters.price(23) >= 200 and priced.meters.price(34) == 0
+  expect priced.meters.price(25) >= 200 and priced.meters.price(28) == 0
 }
 
 test "even the jam of a downtown with no parking clears once people stop coming" {

@@ -3,6 +3,8 @@ import browser
 import gpu
 import graphics { Frame, RenderPass }
 import shading { Camera2d }
+import ../world { World }
+import ./cars { Body }
 import ./ground
 import ./lots
 import ./roofs { Prop }
@@ -19,13 +21,20 @@ pub fn Scene.new() -> Scene {
   }
 }
 
-pub fn Scene.draw(self, canvas: HTMLCanvasElement, camera: Camera2d) {
+pub fn Scene.draw(self, canvas: HTMLCanvasElement, camera: Camera2d, world: World) {
   frame = Frame.new(canvas)
   seen = View(camera.size.y / F32(frame.height))
+  bodies = gpu.Buffer.of(cars.bodies(world.study.yours.town.cars, world.study.now, world.lag()))
   frame.render_to_screen(view.backdrop, (edit pass) => {
     pass.camera = camera
     pass.fill(pixel => ground.color_at(pixel.position_2d(), seen))
     draw_props(edit pass, @lawns, seen)
+    pass.draw_quads(
+      bodies,
+      :alpha,
+      Body.quad,
+      (pixel, body) => body.color_at(pixel.position_2d(), seen),
+    )
     draw_shadows(edit pass, @buildings, seen)
     draw_props(edit pass, @buildings, seen)
   })
