@@ -1,4 +1,4 @@
-import test_tabs { open_tab, wait }
+import test_tabs { BrowserTab, TestColor, open_tab, wait }
 import ./rules/streets
 import ./rules/town { Car, Purpose }
 import ./tab { brightness, color_by, color_in, color_of, is_blue, is_orange, look, open_town }
@@ -62,6 +62,29 @@ test "each car is drawn where it is, in the color of what it's doing" {
     ) {
       expect brightness(color_by(page, space, 5.1)) < 100
     }
+  }
+}
+
+// Counts the places that pass this test, on a line straight across the street at this space.
+fn count_across(page: BrowserTab, space: streets.Space, passes: fn(TestColor) -> Bool) -> Int {
+  List.filled_by(21, k => color_by(page, space, F64(k) * 0.5 - 2.0)).count(color => passes(color))
+}
+
+test "orange threads circle City Hall, and blue ones follow through traffic" {
+  set_time_limit(3m)
+  page = open_town()
+  look(page)
+  for heading in streets.Heading.all {
+    expect count_across(page, streets.space_at(8, heading, 3), is_orange) >= 4
+    expect count_across(page, streets.space_at(6, heading, 3), is_orange) == 0
+  }
+
+  // Nothing but a thread can be 4.5 meters behind a car, since cars keep their distance.
+  for car in mid_block(World(1).study.yours.town.cars, :through) {
+    behind = car.trip.along - car.speed - 45
+    expect [1.0, 1.4, 1.8, 2.2, 2.6].any(
+      aside => is_blue(color_in(page, car.trip.lane(), behind, aside))
+    )
   }
 }
 

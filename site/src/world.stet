@@ -1,15 +1,16 @@
 // The study as the page runs it: in real time, and from the middle of the day.
 import ./rules/clock
 import ./rules/study { Study }
+import ./scene/trails { Trails }
 
 const opening_time = 11 * clock.ticks_per_hour + 30 * clock.ticks_per_minute
 
 // `unspent` is the part of a tick that has passed since the last one.
-pub type World { pub study: Study, unspent: F64 = 0.0 }
+pub type World { pub study: Study, pub readonly trails: Trails, unspent: F64 = 0.0 }
 
 // The morning is run in advance, so that the first picture is of a busy town.
 pub fn World.new(seed: Int) -> World {
-  var world = World { study: Study(seed) }
+  var world = World { study: Study(seed), trails: Trails() }
   while world.study.now < opening_time { world.step() }
   world
 }
@@ -25,4 +26,7 @@ pub fn World.advance(edit self, seconds: F64) {
 // Returns how far the picture is behind the latest tick, as a part of one.
 pub fn World.lag(self) -> F32 { F32(1.0 - @unspent) }
 
-fn World.step(edit self) { @study.step() }
+fn World.step(edit self) {
+  @study.step()
+  @trails.record(@study.yours.town.cars, @study.now)
+}

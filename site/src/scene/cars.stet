@@ -50,7 +50,8 @@ pub fn Body.color_at(self, at: Vec2, view: View) -> Rgba {
   roof = view.cover(box(local + vec2(0.4, 0), vec2(0.9, 1), 0.3))
   paint = @color.mix(glass, windows * 0.8).mix(@color * 1.1, roof)
 
-  shadow = smoothstep(0.6, -0.3, box(@to_local(at - view.shadow), half_size, 0.8)) * 0.5
+  // The dark rim keeps an orange car in sight when it's in the middle of a knot.
+  shadow = smoothstep(0.9, 0.1, box(local, half_size, 0.8)) * 0.85
   color = black.mix(if @is_driving { paint } else { paint * view.light }, shell)
   color.with_alpha(max(shell, shadow) * visibility(at))
 }

@@ -1,13 +1,14 @@
 // Draws the town, from the ground up.
 import browser
 import gpu
-import graphics { Frame, RenderPass }
-import shading { Camera2d }
+import graphics { Frame, RenderPass, Texture }
+import shading { Camera2d, rgba, transparent }
 import ../world { World }
 import ./cars { Body }
 import ./ground
 import ./lots
 import ./roofs { Prop }
+import ./trails { Stitch }
 import ./view { View }
 
 // These never change, so they stay on the GPU. Shadows fall on `lawns`, and under `buildings`.
@@ -22,22 +23,64 @@ pub fn Scene.new() -> Scene {
 }
 
 pub fn Scene.draw(self, canvas: HTMLCanvasElement, camera: Camera2d, world: World) {
-  frame = Frame.new(canvas)
+  var frame = Frame.new(canvas)
   seen = View(camera.size.y / F32(frame.height))
-  bodies = gpu.Buffer.of(cars.bodies(world.study.yours.town.cars, world.study.now, world.lag()))
+  stitches = gpu.Buffer.of(world.trails.stitches)
+  now = i32.wrap(world.study.now)
+  heat = draw_heat(edit frame, camera, stitches, now)
+
   frame.render_to_screen(view.backdrop, (edit pass) => {
     pass.camera = camera
     pass.fill(pixel => ground.color_at(pixel.position_2d(), seen))
     draw_props(edit pass, @lawns, seen)
-    pass.draw_quads(
-      bodies,
-      :alpha,
-      Body.quad,
-      (pixel, body) => body.color_at(pixel.position_2d(), seen),
-    )
     draw_shadows(edit pass, @buildings, seen)
     draw_props(edit pass, @buildings, seen)
+    pass.fill_with_alpha(:premultiplied, pixel => trails.glow(pixel.sample(heat, pixel.uv).r))
+    draw_threads(edit pass, stitches, now, seen)
+    draw_cars(edit pass, world, seen)
   })
+}
+
+// The glow is soft, so it's added up in a picture that's a sixth as wide as the screen.
+fn draw_heat(
+  edit frame: Frame,
+  camera: Camera2d,
+  stitches: gpu.Buffer<Stitch>,
+  now: i32,
+) -> Texture {
+  frame.render_to_texture(
+    frame.width.ceil_div(6),
+    frame.height.ceil_div(6),
+    transparent,
+    (edit pass) => {
+      pass.camera = camera
+      pass.draw_quads(
+        stitches,
+        :sum,
+        Stitch.glow_quad,
+        (pixel, stitch) => rgba(stitch.heat_at(pixel.uv, now), 0, 0, 0),
+      )
+    },
+  )
+}
+
+fn draw_threads(edit pass: RenderPass, stitches: gpu.Buffer<Stitch>, now: i32, seen: View) {
+  pass.draw_quads(
+    stitches,
+    :premultiplied,
+    stitch => stitch.quad(now, seen),
+    (pixel, stitch) => stitch.color_at(pixel.uv, now, seen),
+  )
+}
+
+fn draw_cars(edit pass: RenderPass, world: World, seen: View) {
+  bodies = gpu.Buffer.of(cars.bodies(world.study.yours.town.cars, world.study.now, world.lag()))
+  pass.draw_quads(
+    bodies,
+    :alpha,
+    Body.quad,
+    (pixel, body) => body.color_at(pixel.position_2d(), seen),
+  )
 }
 
 fn draw_props(edit pass: RenderPass, props: gpu.Buffer<Prop>, seen: View) {
