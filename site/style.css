@@ -1,4 +1,18 @@
-html, body { margin: 0; height: 100%; overflow: hidden; font: 16px/1.5 system-ui, sans-serif; color: white; background: black; }
-canvas { position: fixed; inset: 0; width: 100%; height: 100%; touch-action: none; }
-p { position: fixed; margin: 1rem; }
-button { position: fixed; }
+@import "stet/look";
+@palette { color: #8fa6d8; gray: cool }
+
+:root {
+  --font-size: 14px;
+  --backdrop: #10141f;
+  --panel: #171c2a;
+  --line: #2a3145;
+  --orange: #ff8a1f;
+  --blue: #3d9bff;
+}
+
+body { background: var(--backdrop); font-variant-numeric: tabular-nums; }
+main { display: grid; grid-template: "panel map" 1fr "panel tools" auto / 21rem minmax(0, 1fr); height: 100dvh; background: var(--backdrop); }
+
+@media (max-width: 760px) {
+  main { grid-template: "map" 82vw "tools" auto "panel" auto / minmax(0, 1fr); height: auto; }
+}

@@ -58,3 +58,6 @@ pub fn color_in(tab: BrowserTab, lane: Lane, along: Int, aside: F64) -> TestColo
 pub fn color_by(tab: BrowserTab, space: Space, aside: F64) -> TestColor {
   color_in(tab, streets.lane_of(space), streets.along_of(space), aside)
 }
+
+// A parked car is pale, while asphalt is dark, and a thread over it is strong in only some channels.
+pub fn paleness(color: TestColor) -> Int { min(color.r, min(color.g, color.b)) }

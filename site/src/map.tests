@@ -1,0 +1,108 @@
+import test_tabs { BrowserTab, TestColor, open_tab, wait }
+import ./rules/streets
+import ./world { World }
+import ./rules/town { Car, Purpose }
+import ./scene/layout
+import ./tab {
+  brightness, color_by, color_in, color_of, is_blue, is_orange, look, open_town, paleness,
+}
+
+with test_tabs
+
+test "the streets are dark, the sidewalks are lighter, and the outskirts fade away" {
+  set_time_limit(3m)
+  page = open_town()
+  look(page)
+  expect 30 < brightness(color_of(page, 36.0, -4.0)) < 60
+  expect 100 < brightness(color_of(page, 35.0, 8.2)) < 150
+  expect brightness(color_of(page, -22.0, -22.0)) < 90
+}
+
+test "the park has a pond in its grass, and the theater has a red marquee" {
+  set_time_limit(3m)
+  page = open_town()
+  look(page)
+  pond = color_of(page, 252.0, 108.0)
+  grass = color_of(page, 262.0, 116.5)
+  marquee = color_of(page, 396.0, 129.0)
+  expect pond.b > pond.g > pond.r
+  expect grass.g > grass.r + 20 and grass.g > grass.b + 20
+  expect marquee.r > marquee.g + 60
+}
+
+// Returns some cars with this purpose that are on a straight stretch of a downtown street.
+fn mid_block(cars: [Car], purpose: Purpose) -> List<Car> {
+  found = cars.filter(
+    car => car.stage == :driving(purpose)
+      and car.trip.along > 300
+      and car.trip.lane().block() is not none
+      and car.trip.leg() > 0
+  )
+
+  found[..4].list()
+}
+
+test "each car is drawn where it is, in the color of what it's doing" {
+  set_time_limit(3m)
+  page = open_town()
+  look(page)
+  study = World(1).study
+  opening = study.yours.town
+  for purpose in [Purpose.circling, Purpose.through, Purpose.leaving] {
+    for car in mid_block(opening.cars, purpose) {
+      // The picture is a tick behind, and this is the middle of the car's roof.
+      roof = color_in(page, car.trip.lane(), car.trip.along - car.speed - 4, 1.8)
+      expect (is_orange(roof), is_blue(roof)) == (purpose is :circling, purpose is :through)
+      expect brightness(roof) > 120
+    }
+  }
+
+  for space in 0..streets.space_count by 11 {
+    if opening.spots[space].car is some(id) {
+      :parked(stay) = opening.cars[id].stage else panic("a car in a space is parked")
+      if stay.since < study.now - 12 { expect paleness(color_by(page, space, 5.1)) > 100 }
+    } else if not opening.cars.any(
+      car => car.is_driving() and car.trip.leg() == 0 and car.trip.lane() == streets.lane_of(space)
+    ) {
+      expect paleness(color_by(page, space, 5.1)) < 100
+    }
+  }
+}
+
+// Counts the places that pass this test, on a line straight across the street at this space.
+fn count_across(page: BrowserTab, space: streets.Space, passes: fn(TestColor) -> Bool) -> Int {
+  List.filled_by(21, k => color_by(page, space, F64(k) * 0.5 - 2.0)).count(color => passes(color))
+}
+
+test "orange threads circle City Hall, and blue ones follow through traffic" {
+  set_time_limit(3m)
+  page = open_town()
+  look(page)
+  for heading in streets.Heading.all {
+    expect count_across(page, streets.space_at(8, heading, 3), is_orange) >= 4
+    expect count_across(page, streets.space_at(6, heading, 3), is_orange) == 0
+  }
+
+  // Nothing but a thread can be 4.5 meters behind a car, since cars keep their distance.
+  // Orange threads can hide it, so this looks only at the cars that are clear of those.
+  world = World(1)
+  in_the_open = world.study.yours.town.cars.filter(car => {
+    at = layout.meters(car.trip.lane().point(car.trip.along - 50))
+    not world.trails.stitches.any(
+      stitch => stitch.is_orange and (stitch.to.rest - at).length() < 10
+    )
+  })
+
+  for car in mid_block(in_the_open, :through) {
+    behind = car.trip.along - car.speed - 45
+    expect [1.0, 1.4, 1.8, 2.2, 2.6].any(
+      aside => is_blue(color_in(page, car.trip.lane(), behind, aside))
+    )
+  }
+}
+
+test "a browser with no GPU is told what the page needs" {
+  page = open_tab("/")
+  wait(1s)
+  expect page.is_visible("This page needs WebGPU.")
+}

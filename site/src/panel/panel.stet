@@ -1,0 +1,57 @@
+// The column beside the map, which says what the traffic is doing.
+import icons { Icon }
+import ../rules/clock
+import ../rules/tally { Census }
+import ../session { Pace }
+import ../words
+
+pub view Panel() {
+  <aside class="panel">
+    <header>
+      <h1>"Once More Around the Block"</h1>
+      <p class="muted">"Paint parking prices onto the map, and see how much of the traffic was only looking for a space."</p>
+    </header>
+    <Timekeeper/>
+    <Traffic census={session.report.census}/>
+  </aside>
+}
+
+view Timekeeper() {
+  <div class="timekeeper">
+    <p role="timer">
+      <strong>{words.time_of_day(session.report.now)}</strong>
+      <small class="muted">"Day {session.report.now / clock.ticks_per_day + 1}"</small>
+    </p>
+    <div class="segmented" role="group" aria-label="Speed">
+      <PaceButton pace={:paused} label="Pause"><Icon name={icons.pause}/></PaceButton>
+      <PaceButton pace={:normal} label="Play"><Icon name={icons.play}/></PaceButton>
+      <PaceButton pace={:fast} label="Fast"><Icon name={icons.fast_forward}/></PaceButton>
+    </div>
+  </div>
+}
+
+view PaceButton(pace: Pace, label: Str, children: view()) {
+  <button aria-label={label} data-tip={label} aria-pressed={session.pace == pace} on.click={session.set_pace(pace)}>
+    children()
+  </button>
+}
+
+view Traffic(census: Census) {
+  <section class="traffic" aria-label="Traffic now">
+    <p class="headline">
+      <strong>"{census.circling_percent()}%"</strong>
+      <span>"of the moving cars are only circling"</span>
+    </p>
+    <div class="mix">
+      <i class="circling" style.flex-grow={census.circling}></i>
+      <i class="visiting" style.flex-grow={census.visiting}></i>
+      <i class="through" style.flex-grow={census.through}></i>
+    </div>
+    <ul class="key">
+      <li><i class="circling"></i>"Circling for a space"<b>"{census.circling}"</b></li>
+      <li><i class="visiting"></i>"Coming or going"<b>"{census.visiting}"</b></li>
+      <li><i class="through"></i>"Passing through"<b>"{census.through}"</b></li>
+      <li><i class="parked"></i>"Parked"<b>"{census.parked}"</b></li>
+    </ul>
+  </section>
+}

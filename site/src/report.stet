@@ -1,0 +1,8 @@
+// The figures that the page shows. They're taken a few times a second, so that they can be read.
+import ./rules/clock { Tick }
+import ./rules/study { Study }
+import ./rules/tally { Census }
+
+pub data Report { now: Tick, census: Census }
+
+pub fn Report.of(study: Study) -> Report { Report { now: study.now, census: Census.of(study.yours.town) } }
