@@ -59,5 +59,18 @@ pub fn color_by(tab: BrowserTab, space: Space, aside: F64) -> TestColor {
   color_in(tab, streets.lane_of(space), streets.along_of(space), aside)
 }
 
-// A parked car is pale, while asphalt is dark, and a thread over it is strong in only some channels.
+// A parked car is pale, while asphalt is dark, and a thread over it is strong in only some
+// channels.
 pub fn paleness(color: TestColor) -> Int { min(color.r, min(color.g, color.b)) }
+
+pub fn point_to(tab: BrowserTab, x: F64, y: F64) {
+  (across, down) = pixel_of(tab, x, y)
+  tab.point_at(css("canvas"), across, down)
+}
+
+pub fn drag(tab: BrowserTab, from: (F64, F64), to: (F64, F64)) {
+  point_to(tab, from.0, from.1)
+  tab.pointer_down()
+  point_to(tab, to.0, to.1)
+  tab.pointer_up()
+}

@@ -10,3 +10,14 @@ pub fn time_of_day(now: Tick) -> Text {
 expect time_of_day(0) == "12:00 am"
 expect time_of_day(12 * 1200 + 5 * 20) == "12:05 pm"
 expect time_of_day(47 * 1200 + 1199) == "11:59 pm"
+
+pub fn dollars(cents: Int) -> Text {
+  whole = "${(cents / 100).with_commas()}"
+  if cents % 100 == 0 { whole } else { "{whole}.{(cents % 100).zero_pad(2)}" }
+}
+
+pub fn price(cents: Int) -> Text {
+  if cents == 0 { "Free" } else if cents < 100 { "{cents}¢" } else { dollars(cents) }
+}
+
+expect [0, 75, 100, 205, 123_400].map(price) == ["Free", "75¢", "$1", "$2.05", "$1,234"]

@@ -9,7 +9,9 @@ pub view Panel() {
   <aside class="panel">
     <header>
       <h1>"Once More Around the Block"</h1>
-      <p class="muted">"Paint parking prices onto the map, and see how much of the traffic was only looking for a space."</p>
+      <p class="muted">
+        "Paint parking prices onto the map, and see how much of the traffic was only looking for a space."
+      </p>
     </header>
     <Timekeeper/>
     <Traffic census={session.report.census}/>
@@ -31,7 +33,12 @@ view Timekeeper() {
 }
 
 view PaceButton(pace: Pace, label: Str, children: view()) {
-  <button aria-label={label} data-tip={label} aria-pressed={session.pace == pace} on.click={session.set_pace(pace)}>
+  <button
+    aria-label={label}
+    data-tip={label}
+    aria-pressed={session.pace == pace}
+    on.click={session.set_pace(pace)}
+  >
     children()
   </button>
 }

@@ -3,8 +3,10 @@ import browser
 import gpu
 import graphics { Frame, RenderPass, Texture }
 import shading { Camera2d, rgba, transparent }
+import ../rules/streets { Block }
 import ../world { World }
 import ./cars { Body }
+import ./curbs { Curb }
 import ./ground
 import ./lots
 import ./roofs { Prop }
@@ -22,7 +24,13 @@ pub fn Scene.new() -> Scene {
   }
 }
 
-pub fn Scene.draw(self, canvas: HTMLCanvasElement, camera: Camera2d, world: World) {
+pub fn Scene.draw(
+  self,
+  canvas: HTMLCanvasElement,
+  camera: Camera2d,
+  world: World,
+  pointed_at: Block?,
+) {
   var frame = Frame.new(canvas)
   seen = View(camera.size.y / F32(frame.height))
   stitches = gpu.Buffer.of(world.trails.stitches)
@@ -34,6 +42,7 @@ pub fn Scene.draw(self, canvas: HTMLCanvasElement, camera: Camera2d, world: Worl
     pass.fill(pixel => ground.color_at(pixel.position_2d(), seen))
     draw_props(edit pass, @lawns, seen)
     draw_shadows(edit pass, @buildings, seen)
+    draw_curbs(edit pass, curbs.all_curbs(world.study.yours.meters.blocks, pointed_at), seen)
     draw_props(edit pass, @buildings, seen)
     pass.fill_with_alpha(:premultiplied, pixel => trails.glow(pixel.sample(heat, pixel.uv).r))
     draw_threads(edit pass, stitches, now, seen)
@@ -70,6 +79,15 @@ fn draw_threads(edit pass: RenderPass, stitches: gpu.Buffer<Stitch>, now: i32, s
     :premultiplied,
     stitch => stitch.quad(now, seen),
     (pixel, stitch) => stitch.color_at(pixel.uv, now, seen),
+  )
+}
+
+fn draw_curbs(edit pass: RenderPass, all: [Curb], seen: View) {
+  pass.draw_quads(
+    gpu.Buffer.of(all),
+    :premultiplied,
+    Curb.quad,
+    (pixel, curb) => curb.color_at(pixel.position_2d(), seen),
   )
 }
 

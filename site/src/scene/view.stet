@@ -22,5 +22,5 @@ pub fn View.lit(self, color: Rgb, at: Vec2) -> Rgb { backdrop.mix(color * @light
 pub fn presence(at: Vec2) -> F32 {
   half = layout.downtown_size / 2
   outside = shapes.box(at - half, half + layout.curb_offset, 6)
-  smoothstep(70, 0, outside).powi(2) * (0.3 + 0.7 * smoothstep(5, 0, outside))
+  smoothstep(70, 0, outside).powi(2) * (0.2 + 0.8 * smoothstep(5, 0, outside))
 }

@@ -1,0 +1,49 @@
+// The labels over the map: each landmark's name, and each price.
+import shading { Camera2d }
+import ../rules/districts
+import ../rules/meters { Meter, Price }
+import ../scene/curbs
+import ../scene/layout
+import ../session
+import ../words
+
+pub data CssColor { red: u8, green: u8, blue: u8 }
+
+// Returns the color that a price has on the map. Free parking has none there, and is gray.
+pub fn css_color(price: Price) -> CssColor {
+  if price == 0 { return CssColor { red: 184, green: 189, blue: 201 } }
+  packed = curbs.price_color(price).opaque().to_packed()
+  CssColor { red: u8.wrap(packed), green: u8.wrap(packed >> 8), blue: u8.wrap(packed >> 16) }
+}
+
+table landmark(use: districts.Use) -> Str? {
+  :hall    => "City Hall"
+  :market  => "Market"
+  :library => "Library"
+  :theater => "Theater"
+  else     => none
+}
+
+pub view Tags(camera: Camera2d) {
+  for block, meter in session.report.meters key block {
+    place = (layout.block_center(block) - camera.top_left) / camera.size * 100
+    <div class="tag" style.left="{F64(place.x)}%" style.top="{F64(place.y)}%">
+      if landmark(districts.use_of(block)) is some(name) { <span class="landmark">{name}</span> }
+      if meter.price > 0 or meter.is_automatic { <PriceTag meter={meter}/> }
+    </div>
+  }
+}
+
+view PriceTag(meter: Meter) {
+  paint = css_color(meter.price)
+
+  if meter.is_automatic {
+    <b class="price automatic" style.color="rgb({paint.red} {paint.green} {paint.blue})">
+      {words.price(meter.price)}
+    </b>
+  } else {
+    <b class="price" style.background-color="rgb({paint.red} {paint.green} {paint.blue})">
+      {words.price(meter.price)}
+    </b>
+  }
+}

@@ -1,0 +1,8 @@
+.toolbar { grid-area: tools; display: flex; flex-wrap: wrap; align-items: center; gap: 0.45rem 1.25rem; padding: 0.7rem 1.25rem 0.6rem; background: var(--panel); border-top: 1px solid var(--line); }
+.toolbar p { flex-basis: 100%; margin: 0; font-size: 0.92rem; }
+.settings { display: flex; flex-wrap: wrap; align-items: center; gap: 0.5rem 1rem; }
+.swatches { display: flex; gap: 0.35rem; }
+.swatches button { width: 2.9rem; height: 2rem; padding: 0; border-radius: 1rem; color: #1b1020; font-weight: 700; text-align: center; }
+.swatches button[aria-pressed="true"] { box-shadow: 0 0 0 2px var(--panel), 0 0 0 4px white; }
+.target { display: flex; align-items: center; gap: 0.7rem; white-space: nowrap; }
+.target input { width: 9rem; }

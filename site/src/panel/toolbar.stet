@@ -1,0 +1,68 @@
+// The bar under the map, which has the tools and their settings.
+import icons { Icon }
+import ../rules/meters { Price }
+import ../session
+import ../tools { Tool }
+import ../words
+import ./tags
+
+const prices: List<Price> = [0, 50, 100, 200, 300, 500, 800]
+
+pub view Toolbar() {
+  <section class="toolbar" aria-label="Tools">
+    <div class="segmented" role="group" aria-label="Tool">
+      for tool in Tool.all {
+        <button aria-pressed={tools.tool == tool} on.click={tools.choose(tool)}>
+          <ToolIcon tool={tool}/>
+          {tool.label}
+        </button>
+      }
+    </div>
+    <div class="settings">
+      match tools.tool {
+        :price => <Swatches/>
+        :automatic => <Target/>
+      }
+      <button on.click={tools.paint_everywhere()}>"Paint all"</button>
+    </div>
+    <p class="muted">{tools.tool.hint}</p>
+  </section>
+}
+
+view ToolIcon(tool: Tool) {
+  match tool {
+    :price => <Icon name={icons.paintbrush}/>
+    :automatic => <Icon name={icons.gauge}/>
+  }
+}
+
+view Swatches() {
+  <div class="swatches" role="group" aria-label="Hourly price">
+    for price in prices {
+      paint = tags.css_color(price)
+      <button
+        class="plain"
+        style.background-color="rgb({paint.red} {paint.green} {paint.blue})"
+        aria-pressed={tools.price == price}
+        on.click={tools.choose_price(price)}
+      >
+        {words.price(price)}
+      </button>
+    }
+  </div>
+}
+
+view Target() {
+  <label class="target">
+    <span>"Target " <b>"{session.report.target}% full"</b></span>
+    <input
+      type="range"
+      aria-label="Target"
+      min="50"
+      max="95"
+      step="5"
+      value={session.report.target}
+      on.input={session.set_target(value)}
+    />
+  </label>
+}

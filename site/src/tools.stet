@@ -1,0 +1,46 @@
+// Which tool is in the user's hand, and what the pointer does with it.
+import shading { Vec2 }
+import ./brush { Brush }
+import ./rules/meters { Price }
+import ./session
+
+pub table Tool | label: Str  | hint: Str {
+  price        | "Price"     | "Drag over blocks to paint this hourly price on their curbs."
+  automatic    | "Automatic" | "Drag over blocks. Every ten minutes, each goes up 25¢ if it's over the target, or down if it's well under."
+}
+
+pub var tool = Tool.price
+pub var price: Price = 200
+
+// This is the place that the pointer is over, in meters.
+pub var pointer: Vec2? = none
+
+// This is the brush of the stroke that's being made.
+var held: Brush? = none
+
+pub fn choose(chosen: Tool) { @tool = chosen }
+
+pub fn choose_price(chosen: Price) { @price = chosen }
+
+fn loaded_brush() -> Brush {
+  match @tool {
+    :price => :price(@price)
+    :automatic => :automatic
+  }
+}
+
+pub fn press(at: Vec2) {
+  (@held, @pointer) = (loaded_brush(), at)
+  move(at)
+}
+
+pub fn move(to: Vec2) {
+  if @held is some(held) { session.paint(held, @pointer else to, to) }
+  @pointer = to
+}
+
+pub fn lift() { @held = none }
+
+pub fn leave() { @pointer = none }
+
+pub fn paint_everywhere() { session.paint_everywhere(loaded_brush()) }

@@ -1,0 +1,51 @@
+import test_tabs { css, wait }
+import ./tab { brightness, color_of, drag, look, open_town, pixel_of, point_to }
+
+with test_tabs
+
+test "a drag paints its price on the blocks that it crosses" {
+  set_time_limit(3m)
+  page = open_town()
+  page.click("$8")
+  drag(page, (396.0, 36.0), (468.0, 36.0))
+  page.click("$1")
+  drag(page, (468.0, 108.0), (468.0, 110.0))
+  point_to(page, 36.0, 324.0)
+  expect page.texts(css(".price")) == ["$8", "$8", "$1"]
+
+  tag = page.bounding_boxes(css(".price"))[2]
+  canvas = page.bounding_box(css("canvas"))
+  (x, y) = pixel_of(page, 468.0, 108.0)
+  expect (tag.x + tag.width / 2.0 - canvas.x - x).abs() < 2.0
+  expect (tag.y + tag.height / 2.0 - canvas.y - y).abs() < 2.0
+
+  // These are the middles of four sidewalks. The pointer outlines the last one's curb.
+  look(page)
+  violet = color_of(page, 468.0, 8.2)
+  pink = color_of(page, 495.8, 108.0)
+  bare = color_of(page, 324.0, 8.2)
+  expect violet.b > 220 and violet.g < 110 and violet.r < 180
+  expect pink.r > 220 and pink.b > pink.g
+  expect (Int(bare.r) - bare.g).abs() < 15
+  expect brightness(color_of(page, 7.0, 324.0)) > 200
+}
+
+test "automatic prices rise at City Hall and stay at nothing in a quiet corner" {
+  set_time_limit(3m)
+  page = open_town()
+  page.click("Automatic")
+  page.type("Target", "50")
+  expect page.is_visible("50% full")
+  page.click("Paint all")
+  page.click("Fast")
+
+  // That's four reviews, from 11:40 to 12:10.
+  wait(6s)
+  prices = page.texts(css(".price.automatic"))
+  expect (prices.size, prices[8], prices[28]) == (35, "$1", "Free")
+
+  page.click("Price")
+  page.click("Free")
+  page.click("Paint all")
+  expect page.count(css(".price")) == 0
+}
