@@ -1,16 +1,30 @@
 // What the user can do to the map, and where on it they do it. Places are in meters.
-import shading { Vec2 }
+import shading { Vec2, vec2, white }
 import ./rules/downtown { Downtown }
 import ./rules/meters { Price }
-import ./rules/streets { Block }
+import ./rules/streets { Block, Heading }
 import ./scene/layout
+import ./scene/marks { Mark }
 
-pub type Brush = price(Price) | automatic
+pub type Brush = price(Price) | automatic | garden(is_planting: Bool)
 
 // A street is shared between the blocks on each side of it, as far as its center line.
-pub fn block_under(at: Vec2) -> Block? {
+fn block_under(at: Vec2) -> Block? {
   cell = (at / layout.pitch).map(shading.floor)
   streets.block_at(try cell.x.to_int(), try cell.y.to_int())
+}
+
+const curb_radius = layout.space_length * F32(streets.spaces_per_curb) / 2
+
+// The corners and the middle of a block belong to no curb, so a drag along a street doesn't spill
+// into the streets that cross it.
+fn curb_under(block: Block, at: Vec2) -> Heading? {
+  local = at - layout.block_center(block)
+  Heading.all.first_where(curb => {
+    (along, outward) =
+      (local.dot(layout.forward(curb)).abs(), local.dot(layout.forward(curb.left())))
+    along < curb_radius and outward > max(along, 14)
+  })
 }
 
 // A quick drag reports few places, so this paints all along the line between two of them.
@@ -20,7 +34,12 @@ pub fn Brush.stroke(self, edit downtown: Downtown, from: Vec2, to: Vec2) {
 }
 
 fn Brush.dab(self, edit downtown: Downtown, at: Vec2) {
-  if block_under(at) is some(block) { @paint_block(edit downtown, block) }
+  block = block_under(at) else return
+  if self is :garden(is_planting) {
+    if curb_under(block, at) is some(curb) { plant(edit downtown, block, curb, is_planting) }
+  } else {
+    @paint_block(edit downtown, block)
+  }
 }
 
 pub fn Brush.paint_everywhere(self, edit downtown: Downtown) {
@@ -31,5 +50,40 @@ fn Brush.paint_block(self, edit downtown: Downtown, block: Block) {
   match self {
     :price(price) => downtown.meters.paint(block, price)
     :automatic => downtown.meters.automate(block)
+    :garden(is_planting) => {
+      for curb in Heading.all { plant(edit downtown, block, curb, is_planting) }
+    }
+  }
+}
+
+fn plant(edit downtown: Downtown, block: Block, curb: Heading, is_planting: Bool) {
+  for slot in 0..streets.spaces_per_curb {
+    downtown.town.set_garden(streets.space_at(block, curb, slot), is_planting)
+  }
+}
+
+// Returns an outline of what a dab here would change.
+pub fn Brush.outline(self, at: Vec2) -> Mark? {
+  block = try block_under(at)
+  size = vec2(layout.block_radius, layout.block_radius)
+  whole = Mark {
+    center: layout.block_center(block),
+    half_size: size,
+    color: white.opaque(),
+    corner: 4,
+    line: 1.2,
+  }
+
+  if self is not :garden(_) { return whole }
+
+  curb = try curb_under(block, at)
+  center =
+    layout.beside(streets.space_at(block, curb, streets.spaces_per_curb / 2), layout.parking_offset)
+  Mark {
+    ..whole,
+    center,
+    half_size: vec2(curb_radius + 1, 2.8),
+    corner: 2,
+    facing: layout.forward(curb),
   }
 }

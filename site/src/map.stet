@@ -3,7 +3,6 @@ import browser
 import gpu
 import graphics
 import shading { Vec2, vec2 }
-import ./brush
 import ./camera
 import ./panel/tags { Tags }
 import ./scene/scene { Scene }
@@ -44,12 +43,7 @@ task play {
     last_frame = now
     graphics.resize_to_display(canvas)
     @size = vec2(F32(max(canvas.client_width, 1)), F32(max(canvas.client_height, 1)))
-    town.draw(
-      canvas,
-      @shown,
-      session.world,
-      if tools.pointer is some(at) { brush.block_under(at) } else { none },
-    )
+    town.draw(canvas, @shown, session.world, tools.marks())
   }
 }
 

@@ -24,7 +24,7 @@ pub var pace: Pace = if Window.matches_media("(prefers-reduced-motion: reduce)")
 }
 
 pub fn advance(seconds: F64) {
-  @world.advance(seconds * @pace.rate)
+  @world.advance(seconds, @pace.rate)
   if @world.study.now >= @report.now + ticks_per_report { refresh() }
 }
 

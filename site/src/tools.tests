@@ -1,5 +1,7 @@
-import test_tabs { css, wait }
-import ./tab { brightness, color_of, drag, look, open_town, pixel_of, point_to }
+import test_tabs { BrowserTab, css, wait }
+import ./rules/streets { Block, Heading }
+import ./tab { brightness, color_by, color_of, drag, look, open_town, pixel_of, point_to }
+import ./world { World }
 
 with test_tabs
 
@@ -27,7 +29,7 @@ test "a drag paints its price on the blocks that it crosses" {
   expect violet.b > 220 and violet.g < 110 and violet.r < 180
   expect pink.r > 220 and pink.b > pink.g
   expect (Int(bare.r) - bare.g).abs() < 15
-  expect brightness(color_of(page, 7.0, 324.0)) > 200
+  expect brightness(color_of(page, 6.6, 324.0)) > 200
 }
 
 test "automatic prices rise at City Hall and stay at nothing in a quiet corner" {
@@ -48,4 +50,29 @@ test "automatic prices rise at City Hall and stay at nothing in a quiet corner" 
   page.click("Free")
   page.click("Paint all")
   expect page.count(css(".price")) == 0
+}
+
+test "a garden grows on a curb once its cars have left, and can be paved over" {
+  set_time_limit(3m)
+  page = open_town()
+  page.click("Garden")
+  drag(page, (450.0, 4.0), (490.0, 4.0))
+  drag(page, (67.0, 90.0), (67.0, 120.0))
+  drag(page, (380.0, 4.0), (400.0, 4.0))
+  page.click("Pave over")
+  drag(page, (380.0, 4.0), (400.0, 4.0))
+  wait(2s)
+  look(page)
+
+  spots = World(1).study.yours.town.spots
+  expect count_green(page, 6, :east) >= 5
+  expect count_green(page, 5, :east) == 0
+  expect count_green(page, 7, :south)
+    <= spots[7 * 28 + 7..7 * 28 + 14].count(spot => spot.car is none)
+}
+
+// Counts the green spaces of a curb. A flower may hide a garden's green.
+fn count_green(page: BrowserTab, block: Block, curb: Heading) -> Int {
+  colors = List.filled_by(7, slot => color_by(page, streets.space_at(block, curb, slot), 5.1))
+  colors.count(color => color.g > Int(color.r) + 25 and color.g > Int(color.b) + 25)
 }

@@ -22,6 +22,7 @@ pub view Toolbar() {
       match tools.tool {
         :price => <Swatches/>
         :automatic => <Target/>
+        :garden => <Planting/>
       }
       <button on.click={tools.paint_everywhere()}>"Paint all"</button>
     </div>
@@ -33,6 +34,7 @@ view ToolIcon(tool: Tool) {
   match tool {
     :price => <Icon name={icons.paintbrush}/>
     :automatic => <Icon name={icons.gauge}/>
+    :garden => <Icon name={icons.sprout}/>
   }
 }
 
@@ -65,4 +67,11 @@ view Target() {
       on.input={session.set_target(value)}
     />
   </label>
+}
+
+view Planting() {
+  <div class="segmented" role="group" aria-label="Gardening">
+    <button aria-pressed={tools.is_planting} on.click={tools.choose_planting(true)}>"Plant"</button>
+    <button aria-pressed={not tools.is_planting} on.click={tools.choose_planting(false)}>"Pave over"</button>
+  </div>
 }

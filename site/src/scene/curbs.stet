@@ -1,7 +1,6 @@
 // The paint on each block's curbs, which shows its spaces and its price.
 import shading { Quad, Rgb, Rgba, Vec2, saturate, srgb, vec2, white }
 import ../rules/meters { Meter, Price }
-import ../rules/streets { Block }
 import ./layout { block_radius, lot_radius, space_length }
 import ./shapes { box, stripes }
 import ./view { View }
@@ -16,15 +15,14 @@ pub fn price_color(price: Price) -> Rgb {
   middling.mix(dear, saturate(F32(price - 250) / 500).sqrt())
 }
 
-pub data Curb { center: Vec2, color: Rgb, is_priced: Bool, is_automatic: Bool, is_pointed_at: Bool }
+pub data Curb { center: Vec2, color: Rgb, is_priced: Bool, is_automatic: Bool }
 
-pub fn all_curbs(meters: [Meter], pointed_at: Block?) -> List<Curb> {
+pub fn all_curbs(meters: [Meter]) -> List<Curb> {
   List.filled_by(meters.size, block => Curb {
     center: layout.block_center(block),
     color: price_color(meters[block].price),
     is_priced: meters[block].price > 0,
     is_automatic: meters[block].is_automatic,
-    is_pointed_at: pointed_at == block,
   })
 }
 
@@ -49,8 +47,5 @@ pub fn Curb.color_at(self, at: Vec2, view: View) -> Rgba {
   strength: F32 = if @is_priced { 0.92 } else if @is_automatic { 0.3 } else { 0 }
   paint = @color.opaque() * (sidewalk * dashes + view.cover(bays) * 0.05) * strength
 
-  outline = view.cover((curb + 0.4).abs() - 0.4 - view.pixel / 2) * 0.85
-  paint + white.opaque() * (
-    lines * 0.12 + (if @is_pointed_at { max(outline, sidewalk * 0.15) } else { 0 })
-  )
+  paint + white.opaque() * lines * 0.12
 }

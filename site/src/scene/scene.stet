@@ -3,12 +3,13 @@ import browser
 import gpu
 import graphics { Frame, RenderPass, Texture }
 import shading { Camera2d, rgba, transparent }
-import ../rules/streets { Block }
 import ../world { World }
 import ./cars { Body }
 import ./curbs { Curb }
 import ./ground
+import ./gardens { Bed }
 import ./lots
+import ./marks { Mark }
 import ./roofs { Prop }
 import ./trails { Stitch }
 import ./view { View }
@@ -29,7 +30,7 @@ pub fn Scene.draw(
   canvas: HTMLCanvasElement,
   camera: Camera2d,
   world: World,
-  pointed_at: Block?,
+  overlay: [Mark],
 ) {
   var frame = Frame.new(canvas)
   seen = View(camera.size.y / F32(frame.height))
@@ -42,11 +43,13 @@ pub fn Scene.draw(
     pass.fill(pixel => ground.color_at(pixel.position_2d(), seen))
     draw_props(edit pass, @lawns, seen)
     draw_shadows(edit pass, @buildings, seen)
-    draw_curbs(edit pass, curbs.all_curbs(world.study.yours.meters.blocks, pointed_at), seen)
+    draw_curbs(edit pass, curbs.all_curbs(world.study.yours.meters.blocks), seen)
+    draw_gardens(edit pass, world.gardens.beds(world.study.yours.town.spots), seen)
     draw_props(edit pass, @buildings, seen)
     pass.fill_with_alpha(:premultiplied, pixel => trails.glow(pixel.sample(heat, pixel.uv).r))
     draw_threads(edit pass, stitches, now, seen)
     draw_cars(edit pass, world, seen)
+    draw_marks(edit pass, overlay, seen)
   })
 }
 
@@ -89,6 +92,14 @@ fn draw_curbs(edit pass: RenderPass, all: [Curb], seen: View) {
     Curb.quad,
     (pixel, curb) => curb.color_at(pixel.position_2d(), seen),
   )
+}
+
+fn draw_gardens(edit pass: RenderPass, beds: [Bed], seen: View) {
+  pass.draw_quads(gpu.Buffer.of(beds), :alpha, Bed.quad, (pixel, bed) => bed.color_at(pixel.position_2d(), seen))
+}
+
+fn draw_marks(edit pass: RenderPass, all: [Mark], seen: View) {
+  pass.draw_quads(gpu.Buffer.of(all), :alpha, mark => mark.quad(seen), (pixel, mark) => mark.color_at(pixel.position_2d(), seen))
 }
 
 fn draw_cars(edit pass: RenderPass, world: World, seen: View) {
