@@ -1,4 +1,5 @@
 import test_tabs { css, wait }
+import ./rules/tally { Outcomes }
 import ./tab { open_town }
 import ./world { World }
 
@@ -40,4 +41,40 @@ test "the clock stands still, runs and hurries, and outlasts a lost GPU" {
   wait(2s)
   page.click("Pause")
   expect page.texts(css(".timekeeper strong")) == ["12:09 pm"]
+}
+
+test "the past hour's figures compare the user's downtown with the one that's left alone" {
+  set_time_limit(3m)
+  page = open_town()
+  expect page.attribute(css("polyline.yours"), "points")
+    == page.attribute(css("polyline.untouched"), "points")
+  page.click("$3")
+  page.click("Paint all")
+  page.click("Fast")
+  wait(8100ms)
+  page.click("Pause")
+  expect page.texts(css(".timekeeper strong")) == ["12:30 pm"]
+
+  var study = World(1).study
+  before = study.yours.outcomes
+  for block in 0..35 { study.yours.meters.paint(block, 300) }
+  for _ in 0..1200 { study.step() }
+  expect page.texts(css(".figure")) == figures(before, study.yours.outcomes)
+  expect page.texts(css(".otherwise"))
+    == figures(before, study.untouched.outcomes).map(figure => "left alone, {figure}")
+  expect page.bounding_box(css("polyline.yours")).y
+    >= page.bounding_box(css("polyline.untouched")).y
+  expect page.attribute(css("polyline.yours"), "points")
+    != page.attribute(css("polyline.untouched"), "points")
+}
+
+fn figures(before: Outcomes, after: Outcomes) -> List<Text> {
+  parked = after.parked - before.parked
+  [
+    "{parked}",
+    "{after.found_nothing - before.found_nothing}",
+    "{after.priced_out - before.priced_out}",
+    "{(F64(after.walked - before.walked) / F64(parked) / 10.0).to_fixed(0)} m",
+    "${(F64(after.takings - before.takings) / 100.0).round().to_fixed(0)}",
+  ]
 }

@@ -1,10 +1,18 @@
 // The figures that the page shows. They're taken a few times a second, so that they can be read.
 import ./rules/clock { Tick }
+import ./rules/history { History }
 import ./rules/meters { Meter, Percent }
 import ./rules/study { Study }
-import ./rules/tally { Census }
+import ./rules/tally { Census, Outcomes }
 
-pub data Report { now: Tick, census: Census, meters: List<Meter>, target: Percent }
+pub data Report {
+  now: Tick,
+  census: Census,
+  meters: List<Meter>,
+  target: Percent,
+  yours: Figures,
+  untouched: Figures,
+}
 
 pub fn Report.of(study: Study) -> Report {
   Report {
@@ -12,5 +20,14 @@ pub fn Report.of(study: Study) -> Report {
     census: Census.of(study.yours.town),
     meters: study.yours.meters.blocks,
     target: study.yours.meters.target,
+    yours: Figures.of(study.yours.history),
+    untouched: Figures.of(study.untouched.history),
   }
+}
+
+// These are the figures by which the two downtowns are compared.
+pub data Figures { circling: List<F64>, past_hour: Outcomes }
+
+fn Figures.of(history: History) -> Figures {
+  Figures { circling: history.circling(), past_hour: history.past_hour() }
 }

@@ -1,12 +1,19 @@
-// How the page writes times and money.
+// How the page writes times, money and distances.
 import ./rules/clock { Tick }
 
 pub fn time_of_day(now: Tick) -> Text {
   minutes = now % clock.ticks_per_day / clock.ticks_per_minute
   hour = minutes / 60
-  "{(hour + 11) % 12 + 1}:{(minutes % 60).zero_pad(2)} {if hour < 12 { "am" } else { "pm" }}"
+  "{(hour + 11) % 12 + 1}:{(minutes % 60).zero_pad(2)} {half_of_day(hour)}"
 }
 
+pub fn hour_of_day(hour: Int) -> Text { "{(hour + 11) % 12 + 1} {half_of_day(hour)}" }
+
+fn half_of_day(hour: Int) -> Str {
+  if hour % 24 < 12 { "am" } else { "pm" }
+}
+
+expect [12, 24, 38].map(hour_of_day) == ["12 pm", "12 am", "2 pm"]
 expect time_of_day(0) == "12:00 am"
 expect time_of_day(12 * 1200 + 5 * 20) == "12:05 pm"
 expect time_of_day(47 * 1200 + 1199) == "11:59 pm"
@@ -21,3 +28,7 @@ pub fn price(cents: Int) -> Text {
 }
 
 expect [0, 75, 100, 205, 123_400].map(price) == ["Free", "75¢", "$1", "$2.05", "$1,234"]
+
+pub fn distance(decimeters: Int) -> Text { "{(decimeters + 5) / 10} m" }
+
+expect distance(725) == "73 m"

@@ -7,11 +7,22 @@ import ./scene/trails { Trails }
 const opening_time = 11 * clock.ticks_per_hour + 30 * clock.ticks_per_minute
 
 // `unspent` is the part of a tick that has passed since the last one.
-pub type World { pub study: Study, pub readonly trails: Trails, pub readonly gardens: Gardens, unspent: F64 = 0.0 }
+pub type World {
+  pub study: Study,
+  pub readonly trails: Trails,
+  pub readonly gardens: Gardens,
+  unspent: F64 = 0.0,
+}
 
-// The morning is run in advance, so that the first picture is of a busy town.
+// The morning is run in advance, so that the first picture is of a busy town. Only its last stretch
+// leaves threads that will still show.
 pub fn World.new(seed: Int) -> World {
-  var world = World { study: Study(seed), trails: Trails(), gardens: Gardens() }
+  var world = World {
+    study: Study(seed, start: opening_time - trails.orange_life),
+    trails: Trails(),
+    gardens: Gardens(),
+  }
+
   while world.study.now < opening_time { world.step() }
   world
 }

@@ -7,8 +7,7 @@ p { margin: 0; }
 
 .headline { display: flex; align-items: center; gap: 0.8rem; line-height: 1.25; }
 .headline strong { min-width: 2.3em; font-size: 3rem; line-height: 1; letter-spacing: -0.03em; color: var(--orange); }
-.mix { contain: strict; display: flex; gap: 2px; height: 8px; margin: 0.7rem 0; border-radius: 4px; overflow: hidden; }
-.mix i { transition: flex-grow 0.3s linear; }
+.mix { display: flex; gap: 2px; height: 8px; margin: 0.7rem 0; border-radius: 4px; overflow: hidden; }
 .key { margin: 0; padding: 0; list-style: none; }
 .key li { display: flex; align-items: center; gap: 0.55rem; margin: 0.1rem 0; }
 .key i { width: 14px; height: 7px; border-radius: 2.5px; }

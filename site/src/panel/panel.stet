@@ -4,6 +4,7 @@ import ../rules/clock
 import ../rules/tally { Census }
 import ../session { Pace }
 import ../words
+import ./comparison { Chart, PastHour }
 
 pub view Panel() {
   <aside class="panel">
@@ -15,6 +16,15 @@ pub view Panel() {
     </header>
     <Timekeeper/>
     <Traffic census={session.report.census}/>
+    <Chart
+      yours={session.report.yours}
+      untouched={session.report.untouched}
+      now={session.report.now}
+    />
+    <PastHour
+      yours={session.report.yours.past_hour}
+      untouched={session.report.untouched.past_hour}
+    />
   </aside>
 }
 

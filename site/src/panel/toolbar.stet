@@ -72,6 +72,8 @@ view Target() {
 view Planting() {
   <div class="segmented" role="group" aria-label="Gardening">
     <button aria-pressed={tools.is_planting} on.click={tools.choose_planting(true)}>"Plant"</button>
-    <button aria-pressed={not tools.is_planting} on.click={tools.choose_planting(false)}>"Pave over"</button>
+    <button aria-pressed={not tools.is_planting} on.click={tools.choose_planting(false)}>
+      "Pave over"
+    </button>
   </div>
 }

@@ -3,10 +3,11 @@ import random { Rng }
 import ./choices
 import ./clock { Tick }
 import ./driver { Driver, Errand }
+import ./history { History, Reading }
 import ./meters { Meters }
 import ./road { Road }
 import ./streets { Lane, pitch }
-import ./tally { Outcomes }
+import ./tally { Census, Outcomes }
 import ./town { Car, CarId, Town }
 
 // Speeds are in decimeters a tick. Anyone who is looking for a space holds up the cars behind.
@@ -28,12 +29,13 @@ pub type Downtown {
   pub meters: Meters,
   pub readonly outcomes: Outcomes = Outcomes {},
   pub readonly waiting: List<Driver> = [],
+  pub readonly history: History,
   road: Road,
   rng: Rng,
 }
 
 pub fn Downtown.new() -> Downtown {
-  Downtown { town: Town(), meters: Meters(), road: Road(), rng: random.new(1) }
+  Downtown { town: Town(), meters: Meters(), history: History(), road: Road(), rng: random.new(1) }
 }
 
 pub fn Downtown.step(edit self, now: Tick, arrivals: [Driver]) {
@@ -45,6 +47,9 @@ pub fn Downtown.step(edit self, now: Tick, arrivals: [Driver]) {
 
   if now % ticks_per_review == 0 { review_prices(edit @meters, @town) }
   @move_cars(now, arrivals)
+  if now % history.ticks_per_reading == 0 {
+    @history.add(Reading { census: Census.of(@town), outcomes: @outcomes })
+  }
 }
 
 spec fn may_rise(meters: Meters, town: Town, block: streets.Block) -> Bool {

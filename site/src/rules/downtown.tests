@@ -1,7 +1,6 @@
 import ./clock { ticks_per_hour }
 import ./demand { Demand }
 import ./helpers { shopping, visitor }
-import ./tally { Census }
 
 // Runs the usual traffic from one hour to another, and returns the percentage of it that was
 // circling.

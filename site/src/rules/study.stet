@@ -1,16 +1,30 @@
-// The neighborhood group's study: a downtown, the people who come to it, and the time.
+// The neighborhood group's study. The same drivers come to two downtowns: the one that the user
+// changes, and one that's left alone. So a difference between them is down to the user, and not to
+// the time of day.
 import ./clock { Tick }
 import ./demand { Demand }
 import ./downtown { Downtown }
 
-pub type Study { pub readonly now: Tick, pub yours: Downtown, demand: Demand }
+pub type Study {
+  pub readonly now: Tick,
+  pub yours: Downtown,
+  pub readonly untouched: Downtown,
+  demand: Demand,
+}
 
-// The streets are empty at first, so a study begins early in the morning.
-pub fn Study.new(seed: Int) -> Study {
-  Study { now: 7 * clock.ticks_per_hour, yours: Downtown(), demand: Demand(seed) }
+// The streets are empty at this time on the first day.
+const dawn = 7 * clock.ticks_per_hour
+
+// Runs the first morning up to `start`. The two downtowns are alike until then, so one will do.
+pub fn Study.new(seed: Int, start: Tick = dawn) -> Study {
+  var downtown = Downtown(), demand = Demand(seed)
+  for now in dawn..=start { downtown.step(now, demand.arrivals(now)) }
+  Study { now: start, yours: downtown, untouched: downtown, demand }
 }
 
 pub fn Study.step(edit self) {
   @now += 1
-  @yours.step(@now, @demand.arrivals(@now))
+  arrivals = @demand.arrivals(@now)
+  @yours.step(@now, arrivals)
+  @untouched.step(@now, arrivals)
 }

@@ -34,3 +34,17 @@ pub data Outcomes {
   walked: Int = 0,
   takings: Int = 0,
 }
+
+pub fn Outcomes.since(self, earlier: Outcomes) -> Outcomes {
+  Outcomes {
+    parked: @parked - earlier.parked,
+    found_nothing: @found_nothing - earlier.found_nothing,
+    priced_out: @priced_out - earlier.priced_out,
+    walked: @walked - earlier.walked,
+    takings: @takings - earlier.takings,
+  }
+}
+
+pub fn Outcomes.average_walk(self) -> Int? {
+  if @parked > 0 { @walked / @parked } else { none }
+}

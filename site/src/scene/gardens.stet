@@ -24,7 +24,11 @@ pub fn Gardens.new() -> Gardens { Gardens { growth: List.filled(streets.space_co
 pub fn Gardens.grow(edit self, spots: [Spot], seconds: F64) {
   for space, spot in spots {
     is_planted = spot.is_garden and spot.car is none
-    @growth[space] = if is_planted { min(@growth[space] + F32(seconds / seconds_to_grow), 1) } else { 0 }
+    @growth[space] = if is_planted {
+      min(@growth[space] + F32(seconds / seconds_to_grow), 1)
+    } else {
+      0
+    }
   }
 }
 
@@ -56,8 +60,10 @@ pub fn Bed.color_at(self, at: Vec2, view: View) -> Rgba {
   // Some beds have a small tree, and the rest have a shrub.
   radius = (if @seed > 0.55 { 2.7 } else { 1.1 }) * smoothstep(0.3, 1, @growth)
   from_trunk = local - vec2(@seed * 2 - 1.4, 0.5)
-  crown = view.cover(from_trunk.length() - radius * (0.8 + 0.35 * noise(at * 1.1))) * smoothstep(0.3, 0.4, @growth)
-  foliage = leaves * (0.45 + 0.5 * noise(at * 1.4) - (at - @center).dot(view.shadow.normalize_or_zero()) * 0.09)
+  crown = view.cover(from_trunk.length() - radius * (0.8 + 0.35 * noise(at * 1.1)))
+    * smoothstep(0.3, 0.4, @growth)
+  foliage = leaves
+    * (0.45 + 0.5 * noise(at * 1.4) - (at - @center).dot(view.shadow.normalize_or_zero()) * 0.09)
   view.lit(ground.mix(foliage, crown), at).with_alpha(max(view.cover(edge), crown))
 }
 

@@ -3,9 +3,16 @@ import shading { Quad, Rgba, Vec2 }
 import ./shapes
 import ./view { View }
 
-// This is a rounded rectangle, which may be turned. With no `line`, it's filled in, and otherwise it's
-// outlined that many meters wide.
-pub data Mark { center: Vec2, half_size: Vec2, color: Rgba, corner: F32 = 0, line: F32 = 0, facing: Vec2 = shading.vec2(1, 0) }
+// This is a rounded rectangle, which may be turned. With no `line`, it's filled in, and otherwise
+// it's outlined that many meters wide.
+pub data Mark {
+  center: Vec2,
+  half_size: Vec2,
+  color: Rgba,
+  corner: F32 = 0,
+  line: F32 = 0,
+  facing: Vec2 = shading.vec2(1, 0),
+}
 
 pub fn Mark.quad(self, view: View) -> Quad {
   reach = @half_size + @line + view.pixel * 2

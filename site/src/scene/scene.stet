@@ -95,11 +95,21 @@ fn draw_curbs(edit pass: RenderPass, all: [Curb], seen: View) {
 }
 
 fn draw_gardens(edit pass: RenderPass, beds: [Bed], seen: View) {
-  pass.draw_quads(gpu.Buffer.of(beds), :alpha, Bed.quad, (pixel, bed) => bed.color_at(pixel.position_2d(), seen))
+  pass.draw_quads(
+    gpu.Buffer.of(beds),
+    :alpha,
+    Bed.quad,
+    (pixel, bed) => bed.color_at(pixel.position_2d(), seen),
+  )
 }
 
 fn draw_marks(edit pass: RenderPass, all: [Mark], seen: View) {
-  pass.draw_quads(gpu.Buffer.of(all), :alpha, mark => mark.quad(seen), (pixel, mark) => mark.color_at(pixel.position_2d(), seen))
+  pass.draw_quads(
+    gpu.Buffer.of(all),
+    :alpha,
+    mark => mark.quad(seen),
+    (pixel, mark) => mark.color_at(pixel.position_2d(), seen),
+  )
 }
 
 fn draw_cars(edit pass: RenderPass, world: World, seen: View) {

@@ -12,7 +12,7 @@ import ./view { View }
 const spacing: F32 = 4
 
 // These are in ticks. An orange thread lasts for about two laps of a block.
-const orange_life = 720
+pub const orange_life = 720
 const blue_life = 230
 const drift_time: F32 = 45
 
