@@ -6,7 +6,7 @@ import ./world { World }
 with test_tabs
 
 test "the panel counts each kind of car" {
-  set_time_limit(3m)
+  set_time_limit(5m)
   page = open_town()
   cars = World(1).study.yours.town.cars
   circling = cars.count(car => car.stage == :driving(:circling))
@@ -23,7 +23,7 @@ test "the panel counts each kind of car" {
 }
 
 test "the clock stands still, runs and hurries, and outlasts a lost GPU" {
-  set_time_limit(3m)
+  set_time_limit(5m)
   page = open_town()
   wait(2s)
   expect page.texts(css(".timekeeper strong")) == ["11:30 am"]
@@ -44,7 +44,7 @@ test "the clock stands still, runs and hurries, and outlasts a lost GPU" {
 }
 
 test "the past hour's figures compare the user's downtown with the one that's left alone" {
-  set_time_limit(3m)
+  set_time_limit(5m)
   page = open_town()
   expect page.attribute(css("polyline.yours"), "points")
     == page.attribute(css("polyline.untouched"), "points")

@@ -1,13 +1,44 @@
 // Which part of the town the canvas shows.
-import shading { Camera2d, Vec2 }
+import shading { Camera2d, Vec2, vec2 }
+import extra/gestures { Motion }
+import extra/zoomable/zoom { Extent, Zoom }
 import ./scene/layout
 
-// This many meters show around downtown.
+// This many meters show around downtown, when the whole of it is in view.
 const margin: F32 = 24
+const whole = layout.downtown_size + 2 * margin
+const closest = 6.0
 
-// Returns the view that fits all of downtown into a canvas of this size.
-pub fn fitted(size: Vec2) -> Camera2d {
-  wanted = layout.downtown_size + 2 * margin
-  shown = size * max(wanted.x / size.x, wanted.y / size.y)
-  Camera2d { top_left: (layout.downtown_size - shown) / 2, size: shown }
+// `size` is the canvas's, in the page's pixels.
+pub data Camera { size: Vec2 = vec2(1, 1), zoom: Zoom = Zoom.new() }
+
+fn Camera.extents(self) -> (Extent, Extent) {
+  fitted = whole * min(@size.x / whole.x, @size.y / whole.y)
+  (Extent(F64(@size.x), F64(fitted.x)), Extent(F64(@size.y), F64(fitted.y)))
+}
+
+pub fn Camera.follow(edit self, motion: Motion) {
+  (across, down) = @extents()
+  @zoom.follow(motion, across, down, closest)
+}
+
+pub fn Camera.zoom_by(edit self, scale: F64) {
+  @follow(Motion { x: F64(@size.x) / 2.0, y: F64(@size.y) / 2.0, scale })
+}
+
+pub fn Camera.can_zoom_in(self) -> Bool { @zoom.scale < closest }
+
+pub fn Camera.can_zoom_out(self) -> Bool { @zoom.scale > 1.0 }
+
+// Returns the place, in meters, that's drawn at this pixel.
+pub fn Camera.place_at(self, x: F64, y: F64) -> Vec2 {
+  (across, down) = @extents()
+  share_across = zoom.point_at(x, @zoom.x, @zoom.scale, across)
+  share_down = zoom.point_at(y, @zoom.y, @zoom.scale, down)
+  vec2(F32(share_across), F32(share_down)) * whole - margin
+}
+
+pub fn Camera.shown(self) -> Camera2d {
+  top_left = @place_at(0.0, 0.0)
+  Camera2d { top_left, size: @place_at(F64(@size.x), F64(@size.y)) - top_left }
 }

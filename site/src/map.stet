@@ -1,20 +1,18 @@
 // The canvas, and the loop that runs the world and draws it.
 import browser
+import extra/zoomable/buttons
 import gpu
 import graphics
-import shading { Vec2, vec2 }
-import ./camera
+import shading { vec2 }
 import ./panel/tags { Tags }
+import ./pointing
 import ./scene/scene { Scene }
 import ./session
 import ./tools
 
 var screen: HTMLCanvasElement? = none
 var has_gpu: Bool? = none
-
-// This is the size of the canvas, in the page's pixels.
-var size = vec2(1, 1)
-live shown = camera.fitted(@size)
+live shown = pointing.camera.shown()
 
 // A browser may take its GPU away, as after a long sleep, and then have none for a while. The world
 // isn't kept on the GPU, so it carries on from where it was.
@@ -42,13 +40,9 @@ task play {
     session.advance(min(now - last_frame, 100.0) / 1000.0)
     last_frame = now
     graphics.resize_to_display(canvas)
-    @size = vec2(F32(max(canvas.client_width, 1)), F32(max(canvas.client_height, 1)))
-    town.draw(canvas, @shown, session.world, tools.marks())
+    pointing.resize(vec2(F32(max(canvas.client_width, 1)), F32(max(canvas.client_height, 1))))
+    town.draw(canvas, @shown, session.world, tools.marks(pointing.place))
   }
-}
-
-fn place_of(event: PointerEvent) -> Vec2 {
-  @shown.top_left + vec2(F32(event.x), F32(event.y)) / @size * @shown.size
 }
 
 pub view TownMap() {
@@ -57,13 +51,18 @@ pub view TownMap() {
       role="img"
       aria-label="A map of downtown. Cars that are circling for a space draw orange loops, and through traffic draws blue lines."
       on.mount={@screen = element}
-      on.pointerdown={if event.button == 0 { tools.press(place_of(event)) }}
-      on.pointermove={tools.move(place_of(event))}
-      on.pointerup={tools.lift()}
-      on.pointercancel={tools.lift()}
-      on.pointerleave={tools.leave()}
+      on.pointerdown={pointing.press(event)}
+      on.pointermove={pointing.move(event)}
+      on.pointerup={pointing.lift(event)}
+      on.pointercancel={pointing.cancel(event)}
+      on.pointerleave={pointing.leave()}
+      on.wheel={pointing.turn_wheel(event)}
+      on.contextmenu={event.prevent_default()}
     ></canvas>
-    if @has_gpu == true { <Tags camera={@shown}/> }
+    if @has_gpu == true {
+      <Tags camera={@shown}/>
+      <buttons.Buttons can_zoom_in={pointing.camera.can_zoom_in()} can_zoom_out={pointing.camera.can_zoom_out()} on.zoom={pointing.zoom_by(value)}/>
+    }
     if @has_gpu == false { <p class="alert">"This page needs WebGPU."</p> }
   </div>
 }

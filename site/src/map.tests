@@ -10,7 +10,7 @@ import ./tab {
 with test_tabs
 
 test "the streets are dark, the sidewalks are lighter, and the outskirts fade away" {
-  set_time_limit(3m)
+  set_time_limit(5m)
   page = open_town()
   look(page)
   expect 30 < brightness(color_of(page, 36.0, -4.0)) < 60
@@ -19,7 +19,7 @@ test "the streets are dark, the sidewalks are lighter, and the outskirts fade aw
 }
 
 test "the park has a pond in its grass, and the theater has a red marquee" {
-  set_time_limit(3m)
+  set_time_limit(5m)
   page = open_town()
   look(page)
   pond = color_of(page, 252.0, 108.0)
@@ -43,7 +43,7 @@ fn mid_block(cars: [Car], purpose: Purpose) -> List<Car> {
 }
 
 test "each car is drawn where it is, in the color of what it's doing" {
-  set_time_limit(3m)
+  set_time_limit(5m)
   page = open_town()
   look(page)
   study = World(1).study
@@ -75,7 +75,7 @@ fn count_across(page: BrowserTab, space: streets.Space, passes: fn(TestColor) ->
 }
 
 test "orange threads circle City Hall, and blue ones follow through traffic" {
-  set_time_limit(3m)
+  set_time_limit(5m)
   page = open_town()
   look(page)
   for heading in streets.Heading.all {

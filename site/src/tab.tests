@@ -5,9 +5,10 @@ import ./rules/streets { Lane, Space }
 
 // The town opens paused, so it matches `World(1)` until a test presses Play. The GPU is drawn in
 // software, so it only draws when a test calls `look`.
-pub fn open_town() -> BrowserTab {
+pub fn open_town(has_touch_screen: Bool = false) -> BrowserTab {
   tab = open_blank_tab()
   tab.add_gpu()
+  if has_touch_screen { tab.add_touch_screen() }
   tab.resize(1200, 760)
   tab.set_gpu_drawing(false)
   tab.set_frame_rate(10)
@@ -68,7 +69,7 @@ pub fn point_to(tab: BrowserTab, x: F64, y: F64) {
   tab.point_at(css("canvas"), across, down)
 }
 
-pub fn drag(tab: BrowserTab, from: (F64, F64), to: (F64, F64)) {
+pub fn sweep(tab: BrowserTab, from: (F64, F64), to: (F64, F64)) {
   point_to(tab, from.0, from.1)
   tab.pointer_down()
   point_to(tab, to.0, to.1)

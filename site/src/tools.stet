@@ -1,4 +1,4 @@
-// Which tool is in the user's hand, and what the pointer does with it.
+// Which tool is in the user's hand, and what it does to the map. Places are in meters.
 import shading { Vec2 }
 import ./brush { Brush }
 import ./rules/meters { Price }
@@ -15,12 +15,6 @@ pub var tool = Tool.price
 pub var price: Price = 200
 pub var is_planting = true
 
-// This is the place that the pointer is over, in meters.
-var pointer: Vec2? = none
-
-// This is the brush of the stroke that's being made.
-var held: Brush? = none
-
 pub fn choose(chosen: Tool) { @tool = chosen }
 
 pub fn choose_price(chosen: Price) { @price = chosen }
@@ -35,23 +29,14 @@ fn loaded_brush() -> Brush {
   }
 }
 
-pub fn marks() -> List<Mark> {
-  at = @pointer else return []
+// Returns what to draw over the map while the pointer is at this place.
+pub fn marks(pointer: Vec2?) -> List<Mark> {
+  at = pointer else return []
   if loaded_brush().outline(at) is some(outline) { [outline] } else { [] }
 }
 
-pub fn press(at: Vec2) {
-  (@held, @pointer) = (loaded_brush(), at)
-  move(at)
-}
+pub fn tap(at: Vec2) { drag(at, at) }
 
-pub fn move(to: Vec2) {
-  if @held is some(held) { session.paint(held, @pointer else to, to) }
-  @pointer = to
-}
-
-pub fn lift() { @held = none }
-
-pub fn leave() { @pointer = none }
+pub fn drag(from: Vec2, to: Vec2) { session.paint(loaded_brush(), from, to) }
 
 pub fn paint_everywhere() { session.paint_everywhere(loaded_brush()) }

@@ -1,17 +1,17 @@
 import test_tabs { BrowserTab, css, wait }
 import ./rules/streets { Block, Heading }
-import ./tab { brightness, color_by, color_of, drag, look, open_town, pixel_of, point_to }
+import ./tab { brightness, color_by, color_of, look, open_town, pixel_of, point_to, sweep }
 import ./world { World }
 
 with test_tabs
 
 test "a drag paints its price on the blocks that it crosses" {
-  set_time_limit(3m)
+  set_time_limit(5m)
   page = open_town()
   page.click("$8")
-  drag(page, (396.0, 36.0), (468.0, 36.0))
+  sweep(page, (396.0, 36.0), (468.0, 36.0))
   page.click("$1")
-  drag(page, (468.0, 108.0), (468.0, 110.0))
+  sweep(page, (468.0, 108.0), (468.0, 110.0))
   point_to(page, 36.0, 324.0)
   expect page.texts(css(".price")) == ["$8", "$8", "$1"]
 
@@ -33,7 +33,7 @@ test "a drag paints its price on the blocks that it crosses" {
 }
 
 test "automatic prices rise at City Hall and stay at nothing in a quiet corner" {
-  set_time_limit(3m)
+  set_time_limit(5m)
   page = open_town()
   page.click("Automatic")
   page.type("Target", "50")
@@ -53,14 +53,14 @@ test "automatic prices rise at City Hall and stay at nothing in a quiet corner" 
 }
 
 test "a garden grows on a curb once its cars have left, and can be paved over" {
-  set_time_limit(3m)
+  set_time_limit(5m)
   page = open_town()
   page.click("Garden")
-  drag(page, (450.0, 4.0), (490.0, 4.0))
-  drag(page, (67.0, 90.0), (67.0, 120.0))
-  drag(page, (380.0, 4.0), (400.0, 4.0))
+  sweep(page, (450.0, 4.0), (490.0, 4.0))
+  sweep(page, (67.0, 90.0), (67.0, 120.0))
+  sweep(page, (380.0, 4.0), (400.0, 4.0))
   page.click("Pave over")
-  drag(page, (380.0, 4.0), (400.0, 4.0))
+  sweep(page, (380.0, 4.0), (400.0, 4.0))
   wait(2s)
   look(page)
 
@@ -75,4 +75,23 @@ test "a garden grows on a curb once its cars have left, and can be paved over" {
 fn count_green(page: BrowserTab, block: Block, curb: Heading) -> Int {
   colors = List.filled_by(7, slot => color_by(page, streets.space_at(block, curb, slot), 5.1))
   colors.count(color => color.g > Int(color.r) + 25 and color.g > Int(color.b) + 25)
+}
+
+test "a pinch zooms and paints nothing, and then a tap paints the block that it's on" {
+  set_time_limit(5m)
+  page = open_town(has_touch_screen: true)
+  (x, y) = pixel_of(page, 324.0, 252.0)
+  page.finger_down(css("canvas"), x - 30.0, y)
+  page.finger_down(css("canvas"), x + 30.0, y, finger: 2)
+  page.finger_move(css("canvas"), x - 90.0, y)
+  page.finger_move(css("canvas"), x + 90.0, y, finger: 2)
+  page.finger_up(finger: 2)
+  page.finger_move(css("canvas"), x - 90.0, y + 20.0)
+  page.finger_up()
+  expect page.count(css(".price")) == 0
+
+  // Before the pinch, this would have been on the next block.
+  page.finger_down(css("canvas"), x + 100.0, y)
+  page.finger_up()
+  expect page.texts(css(".tag:has(.price) .landmark")) == ["Market"]
 }

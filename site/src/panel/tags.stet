@@ -38,7 +38,7 @@ view PriceTag(meter: Meter) {
   paint = css_color(meter.price)
 
   if meter.is_automatic {
-    <b class="price automatic" style.color="rgb({paint.red} {paint.green} {paint.blue})">
+    <b class="price automatic" style.border-color="rgb({paint.red} {paint.green} {paint.blue})">
       {words.price(meter.price)}
     </b>
   } else {

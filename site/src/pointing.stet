@@ -1,0 +1,52 @@
+// What the pointer and the wheel do on the map. One finger or the main button uses the tool. Two
+// fingers, another button or the wheel move the camera.
+import extra/gestures { Motion }
+import shading { Vec2 }
+import ./camera { Camera }
+import ./tools
+
+pub var camera = Camera {}
+
+// This is the place that the pointer is over, in meters.
+pub var place: Vec2? = none
+
+var pointers = gestures.Pointers.new()
+
+// A gesture that has moved the camera never paints, even when only one finger is left.
+var is_panning = false
+
+pub fn resize(size: Vec2) { @camera.size = size }
+
+pub fn zoom_by(scale: F64) { @camera.zoom_by(scale) }
+
+pub fn move_camera(motion: Motion) { @camera.follow(motion) }
+
+pub fn press(event: PointerEvent) {
+  @pointers.press(event)
+  @is_panning = event.button != 0 or @pointers.count() > 1
+}
+
+pub fn move(event: PointerEvent) {
+  @place = @camera.place_at(event.x, event.y)
+  motion = @pointers.move(event) else return
+  if @is_panning {
+    @camera.follow(motion)
+  } else {
+    from = @camera.place_at(motion.x - motion.dx, motion.y - motion.dy)
+    tools.drag(from, @camera.place_at(motion.x, motion.y))
+  }
+}
+
+pub fn lift(event: PointerEvent) {
+  is_tap = @pointers.lift(event)
+  if is_tap and not @is_panning { tools.tap(@camera.place_at(event.x, event.y)) }
+}
+
+pub fn cancel(event: PointerEvent) { @pointers.cancel(event) }
+
+pub fn leave() { @place = none }
+
+pub fn turn_wheel(event: PointerEvent) {
+  event.prevent_default()
+  @camera.follow(gestures.wheel(event, always_zooms: true))
+}
