@@ -1,9 +1,9 @@
 // The canvas, and the loop that runs the world and draws it.
 import browser
-import extra/zoomable/buttons
 import gpu
 import graphics
 import shading { vec2 }
+import extra/zoomable/buttons
 import ./panel/tags { Tags }
 import ./pointing
 import ./scene/scene { Scene }
@@ -61,7 +61,11 @@ pub view TownMap() {
     ></canvas>
     if @has_gpu == true {
       <Tags camera={@shown}/>
-      <buttons.Buttons can_zoom_in={pointing.camera.can_zoom_in()} can_zoom_out={pointing.camera.can_zoom_out()} on.zoom={pointing.zoom_by(value)}/>
+      <buttons.Buttons
+        can_zoom_in={pointing.camera.can_zoom_in()}
+        can_zoom_out={pointing.camera.can_zoom_out()}
+        on.zoom={pointing.zoom_by(value)}
+      />
     }
     if @has_gpu == false { <p class="alert">"This page needs WebGPU."</p> }
   </div>

@@ -1,4 +1,4 @@
-import test_tabs { BrowserTab, TestColor, open_tab, wait }
+import test_tabs { BrowserTab, TestColor, css, open_tab, wait }
 import ./rules/streets
 import ./world { World }
 import ./rules/town { Car, Purpose }
@@ -105,4 +105,26 @@ test "a browser with no GPU is told what the page needs" {
   page = open_tab("/")
   wait(1s)
   expect page.is_visible("This page needs WebGPU.")
+}
+
+test "at night the town is dark but for its lamps, and the small hours go by quickly" {
+  set_time_limit(5m)
+  page = open_town()
+  page.click("Fast")
+  wait(100s)
+  page.click("Pause")
+  expect page.texts(css("[role=timer] *")) == ["12:00 am", "Day 2"]
+  look(page)
+  (lamp, unlit, marquee) =
+    (color_of(page, 8.0, 296.0), color_of(page, 21.0, 296.2), color_of(page, 396.0, 127.0))
+  expect lamp.r > 120 and lamp.r > lamp.b
+  expect brightness(unlit) < 80 and unlit.b > unlit.r
+  expect marquee.r > 130
+
+  page.click("Play")
+  wait(21s)
+  expect page.is_visible("On to dawn…")
+  wait(20s)
+  expect page.is_visible("Day 2")
+  expect page.texts(css(".timekeeper strong"))[0].starts_with("6:3")
 }

@@ -1,7 +1,7 @@
 // What the pointer and the wheel do on the map. One finger or the main button uses the tool. Two
 // fingers, another button or the wheel move the camera.
-import extra/gestures { Motion }
 import shading { Vec2 }
+import extra/gestures { Motion }
 import ./camera { Camera }
 import ./tools
 

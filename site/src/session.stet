@@ -2,10 +2,12 @@
 import shading { Vec2 }
 import ./brush { Brush }
 import ./report { Report }
+import ./rules/clock
 import ./rules/meters { Percent }
 import ./world { World }
 
 const ticks_per_report = 10
+const night_rate = 12.0
 
 pub table Pace | rate: F64 {
   paused       | 0.0
@@ -23,8 +25,11 @@ pub var pace: Pace = if Window.matches_media("(prefers-reduced-motion: reduce)")
   :normal
 }
 
+// Hardly anyone is about in the small hours, so those go by quickly.
+pub live is_skipping_night = @pace is not :paused and 0.5 <= clock.hour(@report.now) < 6.5
+
 pub fn advance(seconds: F64) {
-  @world.advance(seconds, @pace.rate)
+  @world.advance(seconds, if @is_skipping_night { night_rate } else { @pace.rate })
   if @world.study.now >= @report.now + ticks_per_report { refresh() }
 }
 

@@ -32,7 +32,13 @@ view Timekeeper() {
   <div class="timekeeper">
     <p role="timer">
       <strong>{words.time_of_day(session.report.now)}</strong>
-      <small class="muted">"Day {session.report.now / clock.ticks_per_day + 1}"</small>
+      <small class="muted">
+        if session.is_skipping_night {
+          "On to dawn…"
+        } else {
+          "Day {session.report.now / clock.ticks_per_day + 1}"
+        }
+      </small>
     </p>
     <div class="segmented" role="group" aria-label="Speed">
       <PaceButton pace={:paused} label="Pause"><Icon name={icons.pause}/></PaceButton>

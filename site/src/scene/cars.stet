@@ -9,6 +9,8 @@ import ./view { View }
 pub const orange = srgb(0xff8a1f)
 pub const blue = srgb(0x3d9bff)
 const visiting = srgb(0xe8ebf2)
+const headlight = srgb(0xfff4d8)
+const tail_light = srgb(0xff2a2a)
 const glass = srgb(0x1a2230)
 
 // Parked cars keep to quiet colors, so that they can't be mistaken for traffic.
@@ -52,8 +54,29 @@ pub fn Body.color_at(self, at: Vec2, view: View) -> Rgba {
 
   // The dark rim keeps an orange car in sight when it's in the middle of a knot.
   shadow = smoothstep(0.9, 0.1, box(local, half_size, 0.8)) * 0.85
-  color = black.mix(if @is_driving { paint } else { paint * view.light }, shell)
+  color = black.mix(
+    if @is_driving { paint } else { paint * (view.light_at(at) + 0.25 * view.sun.night) },
+    shell,
+  )
   color.with_alpha(max(shell, shadow) * visibility(at))
+}
+
+pub fn Body.beam_quad(self, view: View) -> Quad {
+  reach: F32 = if @is_driving and view.sun.night > 0 { 11 } else { 0 }
+  Quad {
+    center: @pose.at + @pose.facing * 6,
+    across: @pose.facing * reach,
+    down: @pose.facing.perpendicular() * 4,
+  }
+}
+
+// Returns the light that a car's headlights and tail lights add to the road.
+pub fn Body.beam_at(self, at: Vec2, view: View) -> Rgba {
+  local = @to_local(at)
+  ahead = smoothstep(1.5, 3, local.x) * smoothstep(17, 2, local.x).powi(2)
+  beam = ahead * smoothstep(1.3 + max(local.x, 0) * 0.16, 0.3, local.y.abs())
+  tail = smoothstep(2, 0, (local + vec2(3, 0)).length())
+  (headlight * beam * 0.4 + tail_light * tail * 0.5).with_alpha(view.sun.night * visibility(at))
 }
 
 // x runs toward the front of the car.

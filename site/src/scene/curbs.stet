@@ -46,6 +46,7 @@ pub fn Curb.color_at(self, at: Vec2, view: View) -> Rgba {
 
   strength: F32 = if @is_priced { 0.92 } else if @is_automatic { 0.3 } else { 0 }
   paint = @color.opaque() * (sidewalk * dashes + view.cover(bays) * 0.05) * strength
+    * (1 - 0.45 * view.sun.night)
 
-  paint + white.opaque() * lines * 0.12
+  paint + white.opaque() * lines * (0.12 - 0.08 * view.sun.night)
 }

@@ -62,8 +62,9 @@ pub fn Bed.color_at(self, at: Vec2, view: View) -> Rgba {
   from_trunk = local - vec2(@seed * 2 - 1.4, 0.5)
   crown = view.cover(from_trunk.length() - radius * (0.8 + 0.35 * noise(at * 1.1)))
     * smoothstep(0.3, 0.4, @growth)
-  foliage = leaves
-    * (0.45 + 0.5 * noise(at * 1.4) - (at - @center).dot(view.shadow.normalize_or_zero()) * 0.09)
+  foliage = leaves * (
+    0.45 + 0.5 * noise(at * 1.4) - (at - @center).dot(view.sun.shadow.normalize_or_zero()) * 0.09
+  )
   view.lit(ground.mix(foliage, crown), at).with_alpha(max(view.cover(edge), crown))
 }
 

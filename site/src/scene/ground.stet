@@ -1,5 +1,5 @@
 // The streets and sidewalks. They're the same around every block, so one shader draws them all.
-import shading { Rgb, Vec2, floor, noise, srgb, vec2 }
+import shading { Rgb, Vec2, noise, srgb, vec2 }
 import ./layout { block_radius, lot_radius, pitch }
 import ./shapes { box, stripes }
 import ./view { View }
@@ -10,7 +10,7 @@ const sidewalk = srgb(0x777b88)
 const yard = srgb(0x4d5560)
 
 pub fn color_at(at: Vec2, view: View) -> Rgb {
-  local = at - ((at / pitch).map(floor) + 0.5) * pitch
+  local = layout.within_block(at)
   curb = box(local, vec2(block_radius, block_radius), 4)
   lot = box(local, vec2(lot_radius, lot_radius), 1)
 

@@ -22,6 +22,9 @@ pub fn forward(heading: Heading) -> Vec2 { vec2(F32(heading.dx), F32(heading.dy)
 
 pub fn cell_center(column: Int, row: Int) -> Vec2 { (vec2(F32(column), F32(row)) + 0.5) * pitch }
 
+// Returns where a place is, from the middle of the nearest block.
+pub fn within_block(at: Vec2) -> Vec2 { at - ((at / pitch).map(shading.floor) + 0.5) * pitch }
+
 pub fn block_center(block: Block) -> Vec2 {
   cell_center(block % streets.columns, block / streets.columns)
 }

@@ -33,7 +33,7 @@ pub fn Scene.draw(
   overlay: [Mark],
 ) {
   var frame = Frame.new(canvas)
-  seen = View(camera.size.y / F32(frame.height))
+  seen = View(camera.size.y / F32(frame.height), world.study.now)
   stitches = gpu.Buffer.of(world.trails.stitches)
   now = i32.wrap(world.study.now)
   heat = draw_heat(edit frame, camera, stitches, now)
@@ -114,6 +114,12 @@ fn draw_marks(edit pass: RenderPass, all: [Mark], seen: View) {
 
 fn draw_cars(edit pass: RenderPass, world: World, seen: View) {
   bodies = gpu.Buffer.of(cars.bodies(world.study.yours.town.cars, world.study.now, world.lag()))
+  pass.draw_quads(
+    bodies,
+    :add,
+    body => body.beam_quad(seen),
+    (pixel, body) => body.beam_at(pixel.position_2d(), seen),
+  )
   pass.draw_quads(
     bodies,
     :alpha,
