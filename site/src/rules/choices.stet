@@ -41,8 +41,13 @@ fn chance_of_closer(errand: Errand, trip: Trip, seen: Sighting) -> F64 {
   closer_spaces = F64(errand.walk_from(seen.space) * streets.spaces_per_curb / pitch)
   chance_of_room = 1.0 - (1.0 - share_usable(errand, trip)).pow(closer_spaces)
 
+  // Once the door is behind them, a closer space means another lap, and someone else may get it
+  // first.
+  is_past_door = trip.route[..trip.leg()].any(lane => is_door_street(errand, lane))
+  chance_in_time = chance_of_room * (if is_past_door { 0.8 } else { 1.0 })
+
   // Prices tend to climb toward a busy door, so a driver who is near their limit is less hopeful.
-  chance_of_room * (1.0 - (F64(errand.fee(seen.price)) / F64(errand.budget + 1)).powi(2))
+  chance_in_time * (1.0 - (F64(errand.fee(seen.price)) / F64(errand.budget + 1)).powi(2))
 }
 
 // A driver who has seen nothing yet supposes that one space in four is free.

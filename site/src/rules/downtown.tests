@@ -113,3 +113,13 @@ test "even the jam of a downtown with no parking clears once people stop coming"
   for now in 17 * ticks_per_hour..27 * ticks_per_hour { downtown.step(now, []) }
   expect downtown.waiting.is_empty() and downtown.town.departed == downtown.town.arrived
 }
+
+test "nobody goes all the way around a block in an empty town" {
+  errand = Errand { ..shopping, door: each(0, 1, 8, 17) * 28 + each(0, 10, 20, 24), minutes: 1 }
+  for entrance in streets.entrances {
+    var downtown = Downtown()
+    story = story_of(edit downtown, Driver { ..visitor(errand), entrance })
+    expect downtown.outcomes.parked == 1
+    expect story.count(car => car.stage is :driving(:circling)) * searching_speed < 4 * pitch
+  }
+}
