@@ -28,19 +28,19 @@ test "the clock stands still, runs and hurries, and outlasts a lost GPU" {
   wait(2s)
   expect page.texts(css(".timekeeper strong")) == ["11:30 am"]
   page.click("Play")
-  wait(4300ms)
+  wait(1500ms)
   page.click("Fast")
-  expect page.texts(css(".timekeeper strong")) == ["11:36 am"]
-  wait(4s)
+  expect page.texts(css(".timekeeper strong")) == ["11:32 am"]
+  wait(800ms)
   page.click("Pause")
-  expect page.texts(css(".timekeeper strong")) == ["12:06 pm"]
+  expect page.texts(css(".timekeeper strong")) == ["11:38 am"]
 
   page.lose_gpu(missing_for: 1s)
   wait(3s)
   page.click("Play")
   wait(2s)
   page.click("Pause")
-  expect page.texts(css(".timekeeper strong")) == ["12:09 pm"]
+  expect page.texts(css(".timekeeper strong")) == ["11:41 am"]
 }
 
 test "the past hour's figures compare the user's downtown with the one that's left alone" {
@@ -50,9 +50,7 @@ test "the past hour's figures compare the user's downtown with the one that's le
     == page.attribute(css("polyline.untouched"), "points")
   page.click("$3")
   page.click("Paint all")
-  page.click("Fast")
-  wait(8100ms)
-  page.click("Pause")
+  page.click("Skip an hour")
   expect page.texts(css(".timekeeper strong")) == ["12:30 pm"]
 
   var study = World(1).study

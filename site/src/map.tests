@@ -9,19 +9,14 @@ import ./tab {
 
 with test_tabs
 
-test "the streets are dark, the sidewalks are lighter, and the outskirts fade away" {
+test "the map has dark streets, lighter sidewalks, dim outskirts, a pond and a red marquee" {
   set_time_limit(5m)
   page = open_town()
   look(page)
   expect 30 < brightness(color_of(page, 36.0, -4.0)) < 60
   expect 100 < brightness(color_of(page, 35.0, 8.2)) < 150
   expect brightness(color_of(page, -22.0, -22.0)) < 90
-}
 
-test "the park has a pond in its grass, and the theater has a red marquee" {
-  set_time_limit(5m)
-  page = open_town()
-  look(page)
   pond = color_of(page, 252.0, 108.0)
   grass = color_of(page, 262.0, 116.5)
   marquee = color_of(page, 396.0, 129.0)
@@ -110,10 +105,8 @@ test "a browser with no GPU is told what the page needs" {
 test "at night the town is dark but for its lamps, and the small hours go by quickly" {
   set_time_limit(5m)
   page = open_town()
-  page.click("Fast")
-  wait(100s)
-  page.click("Pause")
-  expect page.texts(css("[role=timer] *")) == ["12:00 am", "Day 2"]
+  for _ in 0..13 { page.click("Skip an hour") }
+  expect page.texts(css("[role=timer] *")) == ["12:30 am", "Day 2"]
   look(page)
   (lamp, unlit, marquee) =
     (color_of(page, 8.0, 296.0), color_of(page, 21.0, 296.2), color_of(page, 396.0, 127.0))
@@ -122,9 +115,8 @@ test "at night the town is dark but for its lamps, and the small hours go by qui
   expect marquee.r > 130
 
   page.click("Play")
-  wait(21s)
-  expect page.is_visible("On to dawn…")
-  wait(20s)
-  expect page.is_visible("Day 2")
-  expect page.texts(css(".timekeeper strong"))[0].starts_with("6:3")
+  wait(1s)
+  expect page.texts(css("[role=timer] *")) == ["12:48 am", "On to dawn…"]
+  for _ in 0..6 { page.click("Skip an hour") }
+  expect page.texts(css("[role=timer] *")) == ["6:48 am", "Day 2"]
 }

@@ -33,6 +33,11 @@ pub fn advance(seconds: F64) {
   if @world.study.now >= @report.now + ticks_per_report { refresh() }
 }
 
+pub fn skip_an_hour() {
+  @world.skip(clock.ticks_per_hour)
+  refresh()
+}
+
 pub fn set_pace(chosen: Pace) {
   @pace = chosen
   refresh()

@@ -39,12 +39,11 @@ test "automatic prices rise at City Hall and stay at nothing in a quiet corner" 
   page.type("Target", "50")
   expect page.is_visible("50% full")
   page.click("Paint all")
-  page.click("Fast")
 
-  // That's four reviews, from 11:40 to 12:10.
-  wait(6s)
+  // That's six reviews, from 11:40 to 12:30.
+  page.click("Skip an hour")
   prices = page.texts(css(".price.automatic"))
-  expect (prices.size, prices[8], prices[28]) == (35, "$1", "Free")
+  expect (prices.size, prices[8], prices[28]) == (35, "$1.50", "Free")
 
   page.click("Price")
   page.click("Free")

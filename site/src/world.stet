@@ -23,8 +23,12 @@ pub fn World.new(seed: Int) -> World {
     gardens: Gardens(),
   }
 
-  while world.study.now < opening_time { world.step() }
+  world.skip(opening_time - world.study.now)
   world
+}
+
+pub fn World.skip(edit self, ticks: Int) {
+  for _ in 0..ticks { @step() }
 }
 
 // The town runs at `rate` times its usual speed for these real seconds.

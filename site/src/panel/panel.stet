@@ -44,6 +44,9 @@ view Timekeeper() {
       <PaceButton pace={:paused} label="Pause"><Icon name={icons.pause}/></PaceButton>
       <PaceButton pace={:normal} label="Play"><Icon name={icons.play}/></PaceButton>
       <PaceButton pace={:fast} label="Fast"><Icon name={icons.fast_forward}/></PaceButton>
+      <button aria-label="Skip an hour" data-tip="Skip an hour" on.click={session.skip_an_hour()}>
+        <Icon name={icons.skip_forward}/>
+      </button>
     </div>
   </div>
 }
