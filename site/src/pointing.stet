@@ -29,7 +29,7 @@ pub fn press(event: PointerEvent) {
 pub fn move(event: PointerEvent) {
   @place = @camera.place_at(event.x, event.y)
   motion = @pointers.move(event) else return
-  if @is_panning {
+  if @is_panning or tools.tool is :follow {
     @camera.follow(motion)
   } else {
     from = @camera.place_at(motion.x - motion.dx, motion.y - motion.dy)

@@ -2,8 +2,9 @@
 import ./rules/clock { Tick }
 import ./rules/history { History }
 import ./rules/meters { Meter, Percent }
-import ./rules/study { Study }
 import ./rules/tally { Census, Outcomes }
+import ./story { Story }
+import ./world { World }
 
 pub data Report {
   now: Tick,
@@ -12,9 +13,11 @@ pub data Report {
   target: Percent,
   yours: Figures,
   untouched: Figures,
+  story: Story?,
 }
 
-pub fn Report.of(study: Study) -> Report {
+pub fn Report.of(world: World) -> Report {
+  study = world.study
   Report {
     now: study.now,
     census: Census.of(study.yours.town),
@@ -22,6 +25,7 @@ pub fn Report.of(study: Study) -> Report {
     target: study.yours.meters.target,
     yours: Figures.of(study.yours.history),
     untouched: Figures.of(study.untouched.history),
+    story: world.followed.map(followed => Story.of(followed.car)),
   }
 }
 

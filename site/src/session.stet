@@ -16,7 +16,7 @@ pub table Pace | rate: F64 {
 }
 
 pub var world = World(1)
-pub var report = Report.of(@world.study)
+pub var report = Report.of(@world)
 
 // Someone who has asked their device for less motion gets a still town, until they press Play.
 pub var pace: Pace = if Window.matches_media("(prefers-reduced-motion: reduce)") {
@@ -58,4 +58,19 @@ pub fn set_target(target: Percent) {
   refresh()
 }
 
-fn refresh() { @report = Report.of(@world.study) }
+pub fn follow_car_near(at: Vec2) {
+  @world.follow(@world.car_near(at))
+  refresh()
+}
+
+pub fn follow_someone_circling() {
+  @world.follow(@world.next_circling())
+  refresh()
+}
+
+pub fn stop_following() {
+  @world.follow(none)
+  refresh()
+}
+
+fn refresh() { @report = Report.of(@world) }

@@ -1,5 +1,6 @@
 import test_tabs { BrowserTab, css, wait }
 import ./rules/streets { Block, Heading }
+import ./story { Story }
 import ./tab { brightness, color_by, color_of, look, open_town, pixel_of, point_to, sweep }
 import ./world { World }
 
@@ -93,4 +94,39 @@ test "a pinch zooms and paints nothing, and then a tap paints the block that it'
   page.finger_down(css("canvas"), x + 100.0, y)
   page.finger_up()
   expect page.texts(css(".tag:has(.price) .landmark")) == ["Market"]
+}
+
+test "a click on a car shows its driver's story, their door and only the spaces that they've passed" {
+  set_time_limit(5m)
+  car = World(1).study.yours.town.cars.first_where(
+    found => found.stage is :driving(:circling) and found.trip.along > 300 and found.trip.leg() > 8
+  ) else panic("someone is always circling")
+  errand = car.driver.errand else panic("only visitors circle")
+
+  page = open_town()
+  page.click("Follow")
+  (x, y) = tab.place_in(car.trip.lane(), car.trip.along - car.speed, 1.8)
+  sweep(page, (x, y), (x, y))
+  expect page.texts(css(".driver h2")) == [Story.of(car).name]
+  expect page.is_visible(
+    "Circling, after {car.trip.leg()} blocks. Will give up at {errand.patience}."
+  )
+
+  look(page)
+  door = color_by(page, errand.door, 11.2)
+  expect brightness(color_of(page, x, y)) > 240
+  expect door.r > 240 and door.g > 200 and door.b < 130
+  for space in 0..streets.space_count by 9 {
+    is_known = car.trip.sightings.any(seen => seen.space == space)
+    is_by_the_car = streets.lane_of(space).middle() == car.trip.lane().middle()
+    if not is_by_the_car { expect (color_by(page, space, 5.1).b > 135) == is_known }
+  }
+
+  page.click("Price")
+  expect page.count(css(".driver")) == 0
+  page.click("Follow")
+  page.click("Find someone circling")
+  expect page.has_text(css(".status-line"), "Circling")
+  page.click("Stop following")
+  expect page.count(css(".driver")) == 0
 }

@@ -32,3 +32,10 @@ expect [0, 75, 100, 205, 123_400].map(price) == ["Free", "75¢", "$1", "$2.05", 
 pub fn distance(decimeters: Int) -> Text { "{(decimeters + 5) / 10} m" }
 
 expect distance(725) == "73 m"
+
+pub fn duration(minutes: Int) -> Text {
+  if minutes < 60 { return "{minutes} min" }
+  if minutes % 60 == 0 { "{minutes / 60} h" } else { "{minutes / 60} h {minutes % 60} min" }
+}
+
+expect [55, 120, 125].map(duration) == ["55 min", "2 h", "2 h 5 min"]

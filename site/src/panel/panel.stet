@@ -5,6 +5,7 @@ import ../rules/tally { Census }
 import ../session { Pace }
 import ../words
 import ./comparison { Chart, PastHour }
+import ./driver_card { DriverCard }
 
 pub view Panel() {
   <aside class="panel">
@@ -15,6 +16,7 @@ pub view Panel() {
       </p>
     </header>
     <Timekeeper/>
+    if session.report.story is some(story) { <DriverCard story={story}/> }
     <Traffic census={session.report.census}/>
     <Chart
       yours={session.report.yours}

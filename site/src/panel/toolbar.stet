@@ -23,8 +23,11 @@ pub view Toolbar() {
         :price => <Swatches/>
         :automatic => <Target/>
         :garden => <Planting/>
+        :follow => <FindButton/>
       }
-      <button on.click={tools.paint_everywhere()}>"Paint all"</button>
+      if tools.tool is not :follow {
+        <button on.click={tools.paint_everywhere()}>"Paint all"</button>
+      }
     </div>
     <p class="muted">{tools.tool.hint}</p>
   </section>
@@ -35,6 +38,7 @@ view ToolIcon(tool: Tool) {
     :price => <Icon name={icons.paintbrush}/>
     :automatic => <Icon name={icons.gauge}/>
     :garden => <Icon name={icons.sprout}/>
+    :follow => <Icon name={icons.eye}/>
   }
 }
 
@@ -76,4 +80,13 @@ view Planting() {
       "Pave over"
     </button>
   </div>
+}
+
+view FindButton() {
+  <button
+    disabled={session.report.census.circling == 0}
+    on.click={session.follow_someone_circling()}
+  >
+    "Find someone circling"
+  </button>
 }

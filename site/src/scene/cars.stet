@@ -31,7 +31,7 @@ pub fn bodies(cars: [Car], now: Int, lag: F32) -> List<Body> {
   })
 }
 
-fn color_of(car: Car) -> Rgb? {
+pub fn color_of(car: Car) -> Rgb? {
   match car.stage {
     :driving(:circling) => orange
     :driving(:through) => blue

@@ -1,5 +1,5 @@
 // Plain shapes that are drawn over the map, to point things out.
-import shading { Quad, Rgba, Vec2 }
+import shading { Quad, Rgb, Rgba, Vec2 }
 import ./shapes
 import ./view { View }
 
@@ -12,6 +12,20 @@ pub data Mark {
   corner: F32 = 0,
   line: F32 = 0,
   facing: Vec2 = shading.vec2(1, 0),
+}
+
+pub fn dot(center: Vec2, radius: F32, color: Rgb) -> Mark {
+  Mark { center, half_size: shading.vec2(radius, radius), color: color.opaque(), corner: radius }
+}
+
+pub fn line(from: Vec2, to: Vec2, width: F32, color: Rgba) -> Mark {
+  Mark {
+    center: from.mix(to, 0.5),
+    half_size: shading.vec2((to - from).length() + width, width) / 2,
+    color,
+    corner: width / 2,
+    facing: (to - from).normalize() else shading.vec2(1, 0),
+  }
 }
 
 pub fn Mark.quad(self, view: View) -> Quad {

@@ -11,6 +11,7 @@ import ./gardens { Bed }
 import ./lots
 import ./marks { Mark }
 import ./roofs { Prop }
+import ./spotlight
 import ./trails { Stitch }
 import ./view { View }
 
@@ -49,7 +50,7 @@ pub fn Scene.draw(
     pass.fill_with_alpha(:premultiplied, pixel => trails.glow(pixel.sample(heat, pixel.uv).r))
     draw_threads(edit pass, stitches, now, seen)
     draw_cars(edit pass, world, seen)
-    draw_marks(edit pass, overlay, seen)
+    draw_marks(edit pass, overlay + spotlight_of(world), seen)
   })
 }
 
@@ -101,6 +102,11 @@ fn draw_gardens(edit pass: RenderPass, beds: [Bed], seen: View) {
     Bed.quad,
     (pixel, bed) => bed.color_at(pixel.position_2d(), seen),
   )
+}
+
+fn spotlight_of(world: World) -> List<Mark> {
+  followed = world.followed else return []
+  spotlight.marks_for(followed.car, world.study.now, world.lag())
 }
 
 fn draw_marks(edit pass: RenderPass, all: [Mark], seen: View) {

@@ -1,0 +1,27 @@
+import ./rules/helpers { shopping, visitor }
+import ./rules/meters { Meters }
+import ./rules/town { Town }
+
+test "a visitor's story follows them from the road to a space, and home" {
+  var town = Town(), prices = Meters()
+  prices.paint(16, 150)
+  id = town.admit(visitor(shopping, number: 27))
+  expect Story.of(town.cars[id]) == Story {
+    name: "Carmen",
+    plan: "Came for the shops, for 1 h 30 min. Can pay $3, and will walk 100 m.",
+    status: "On the way.",
+    thought: none,
+  }
+
+  town.signal(id, :east)
+  expect town.drive(id, 720 + 220, prices) is not none
+  town.set_purpose(id, :circling)
+  expect Story.of(town.cars[id]).status == "Circling, after 1 block. Will give up at 30."
+  expect Story.of(town.cars[id]).thought == "There's room here, but it's too far to walk."
+
+  expect town.park(id, streets.space_at(16, :east, 3), prices, 12 * 1200)
+  expect Story.of(town.cars[id]).status
+    == "Parked 72 m from the door until 1:30 pm, and paid $2.25."
+  town.pull_out(id)
+  expect Story.of(town.cars[id]).status == "Done, and going home."
+}
