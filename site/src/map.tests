@@ -1,8 +1,10 @@
 import test_tabs { BrowserTab, TestColor, css, open_tab, wait }
+import ./rules/road
 import ./rules/streets
 import ./world { World }
 import ./rules/town { Car, Purpose }
 import ./scene/layout
+import ./scene/walkers
 import ./tab {
   brightness, color_by, color_in, color_of, is_blue, is_orange, look, open_town, paleness,
 }
@@ -119,4 +121,32 @@ test "at night the town is dark but for its lamps, and the small hours go by qui
   expect page.texts(css("[role=timer] *")) == ["12:48 am", "On to dawn…"]
   for _ in 0..6 { page.click("Skip an hour") }
   expect page.texts(css("[role=timer] *")) == ["6:48 am", "Day 2"]
+}
+
+test "a closer look shows people on the sidewalks, and the traffic lights" {
+  set_time_limit(5m)
+  page = open_town()
+  page.click("Zoom in")
+  page.click("Zoom in")
+  look(page)
+
+  study = World(1).study
+  people = study.yours.town.cars.filter_map(car => walkers.place_of(car, study.now, 1))
+  in_view = people.filter(at => (at.x - 252).abs() < 65 and (at.y - 180).abs() < 48)
+  expect not in_view.is_empty()
+  for at in in_view {
+    expect paleness(color_of(page, F64(at.x), F64(at.y), zoom: 4.0)) > 170
+  }
+
+  // These face the eastbound and the southbound lanes at one junction.
+  for heading in [streets.Heading.east, streets.Heading.south] {
+    bar = if heading is :east {
+      color_of(page, 210.6, 145.8, zoom: 4.0)
+    } else {
+      color_of(page, 214.2, 138.6, zoom: 4.0)
+    }
+
+    is_green = road.is_green(streets.Junction { column: 3, row: 2 }, heading, study.now)
+    expect (bar.g > Int(bar.r) + 60, bar.r > Int(bar.g) + 60) == (is_green, not is_green)
+  }
 }

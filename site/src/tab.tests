@@ -25,14 +25,14 @@ pub fn look(tab: BrowserTab) {
 }
 
 // Downtown is 504 by 360 meters, and is centered with at least 24 more on each side.
-pub fn pixel_of(tab: BrowserTab, x: F64, y: F64) -> (F64, F64) {
+pub fn pixel_of(tab: BrowserTab, x: F64, y: F64, zoom: F64 = 1.0) -> (F64, F64) {
   canvas = tab.bounding_box(css("canvas"))
-  scale = min(canvas.width / 552.0, canvas.height / 408.0)
+  scale = min(canvas.width / 552.0, canvas.height / 408.0) * zoom
   (canvas.width / 2.0 + (x - 252.0) * scale, canvas.height / 2.0 + (y - 180.0) * scale)
 }
 
-pub fn color_of(tab: BrowserTab, x: F64, y: F64) -> TestColor {
-  (across, down) = pixel_of(tab, x, y)
+pub fn color_of(tab: BrowserTab, x: F64, y: F64, zoom: F64 = 1.0) -> TestColor {
+  (across, down) = pixel_of(tab, x, y, zoom: zoom)
   tab.color_at(css("canvas"), across, down)
 }
 

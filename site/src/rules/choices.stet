@@ -81,14 +81,19 @@ pub fn turn_toward_exit(driver: Driver, trip: Trip) -> Lane {
   best_turn(trip, driver.exit, lane => detour(driver, trip, lane, driver.exit.middle()))
 }
 
-// A circling driver stays near the door and likes right turns, which go around the block. They tire
-// of a curb a little each time that they've tried it, so their loops widen.
+// A circling driver stays by the door's block and likes right turns, which go around the block.
+// They tire of a curb a little each time that they've tried it, so their loops widen.
 pub fn turn_to_circle(errand: Errand, trip: Trip) -> Lane {
-  door = streets.point_of(errand.door)
+  (door, block) = (streets.point_of(errand.door), streets.block_of(errand.door))
   best_turn(trip, none, lane => {
     habit = if lane.heading == trip.lane().heading.right() { 450 } else { 0 }
+    loyalty = if lane.block() == block or lane.opposite().block() == block { 200 } else { 0 }
     tries = trip.route.count(driven => driven == lane)
-    streets.distance(lane.middle(), door) + tries * 400 - habit - promise(errand, trip, lane)
+    streets.distance(lane.middle(), door)
+      + tries * 500
+      - habit
+      - loyalty
+      - promise(errand, trip, lane)
   })
 }
 

@@ -81,3 +81,16 @@ test "a driver finds any exit from any space" (space: Space, gate: u8, number: u
     _ = trip.roll(pitch + 1)
   }
 }
+
+test "a driver who has been around the block across the street comes back to the door's own" {
+  var trip = Trip(streets.lane_around(10, :west), 0), blocks = List<Int?>()
+  for _ in 0..8 {
+    drive_lane(edit trip, 0, _ => false)
+    lane = turn_to_circle(shopping, trip)
+    blocks.push(lane.block())
+    trip.signal = lane.heading
+  }
+
+  expect blocks[..4].all(block => block == 10)
+  expect trip.route[5].opposite().block() == 17
+}

@@ -7,13 +7,13 @@ import ./streets { Block }
 pub table Use | place: Str        | visits: F64 | peak: F64 | spread: F64 | stay: Int {
   homes       | "a friend's home" | 2.4         | 18.0      | 7.0         | 240
   offices     | "a meeting"       | 10.0        | 9.0       | 2.5         | 210
-  hall        | "City Hall"       | 66.0        | 9.5       | 2.8         | 120
+  hall        | "City Hall"       | 74.0        | 9.5       | 2.8         | 120
   shops       | "the shops"       | 8.0         | 14.5      | 4.5         | 110
-  market      | "the market"      | 105.0       | 13.0      | 3.2         | 120
-  library     | "the library"     | 36.0        | 16.0      | 2.2         | 140
+  market      | "the market"      | 118.0       | 12.8      | 3.2         | 120
+  library     | "the library"     | 42.0        | 16.0      | 2.2         | 140
   park        | "the park"        | 7.0         | 15.0      | 3.5         | 110
   diners      | "a meal"          | 15.0        | 19.0      | 4.2         | 130
-  theater     | "the theater"     | 72.0        | 19.5      | 2.2         | 170
+  theater     | "the theater"     | 78.0        | 19.5      | 2.2         | 170
 }
 
 const plan: [[Use; streets.columns]; streets.rows] = [

@@ -11,9 +11,11 @@ import ./gardens { Bed }
 import ./lots
 import ./marks { Mark }
 import ./roofs { Prop }
+import ./signals
 import ./spotlight
 import ./trails { Stitch }
 import ./view { View }
+import ./walkers
 
 // These never change, so they stay on the GPU. Shadows fall on `lawns`, and under `buildings`.
 pub type Scene { lawns: gpu.Buffer<Prop>, buildings: gpu.Buffer<Prop> }
@@ -36,6 +38,7 @@ pub fn Scene.draw(
   var frame = Frame.new(canvas)
   seen = View(camera.size.y / F32(frame.height), world.study.now)
   stitches = gpu.Buffer.of(world.trails.stitches)
+  loose_ends = world.trails.loose_ends(world.study.yours.town.cars, world.study.now, world.lag())
   now = i32.wrap(world.study.now)
   heat = draw_heat(edit frame, camera, stitches, now)
 
@@ -49,6 +52,8 @@ pub fn Scene.draw(
     draw_props(edit pass, @buildings, seen)
     pass.fill_with_alpha(:premultiplied, pixel => trails.glow(pixel.sample(heat, pixel.uv).r))
     draw_threads(edit pass, stitches, now, seen)
+    draw_threads(edit pass, gpu.Buffer.of(loose_ends), now, seen)
+    draw_marks(edit pass, street_life(world, seen), seen)
     draw_cars(edit pass, world, seen)
     draw_marks(edit pass, overlay + spotlight_of(world), seen)
   })
@@ -102,6 +107,11 @@ fn draw_gardens(edit pass: RenderPass, beds: [Bed], seen: View) {
     Bed.quad,
     (pixel, bed) => bed.color_at(pixel.position_2d(), seen),
   )
+}
+
+fn street_life(world: World, seen: View) -> List<Mark> {
+  now = world.study.now
+  signals.all_signals(now, seen) + walkers.all_walkers(world.study.yours.town.cars, now, world.lag())
 }
 
 fn spotlight_of(world: World) -> List<Mark> {

@@ -10,6 +10,7 @@ import ./layout { forward, lane_offset }
 import ./marks { Mark }
 import ./poses { Pose }
 import ./view
+import ./walkers
 
 const taken = srgb(0x8b93a7)
 const usable = srgb(0x5cf29a)
@@ -37,6 +38,7 @@ pub fn marks_for(car: Car, now: Int, lag: F32) -> List<Mark> {
   })
 
   all.push(Mark { ..marks.dot(pose.at, 6.5, white), line: 0.8 })
+  if walkers.place_of(car, now, lag) is some(at) { all.push(marks.dot(at, 1.6, white)) }
   all
 }
 

@@ -42,7 +42,7 @@ pub fn Trails.record(edit self, all_cars: [Car], now: Int) {
 }
 
 fn Trails.sew(edit self, id: Int, car: Car, now: Int) {
-  pose = poses.pose_of(car, now, 1)
+  pose = poses.pose_of(car, now, 0)
   (number, born) = (car.driver.number, i32.wrap(now))
   if @needles[id]?.number != number {
     @needles[id] = Needle { number, last: Point { start: pose.at, rest: pose.at, born } }
@@ -55,6 +55,20 @@ fn Trails.sew(edit self, id: Int, car: Car, now: Int) {
   next = Point { start: pose.at, rest: loosen(last.rest, pose, number, is_orange, now), born }
   @stitches.push(Stitch { from: last, to: next, is_orange })
   @needles[id] = Needle { number, last: next }
+}
+
+// A thread's last point drifts away from a car that has stopped, so these stitches join the two.
+pub fn Trails.loose_ends(self, all_cars: [Car], now: Int, lag: F32) -> List<Stitch> {
+  var ends = List<Stitch>()
+  for id, car in all_cars {
+    if car.stage is :driving(:circling | :through) and @needles[id] is some(needle) {
+      at = poses.pose_of(car, now, lag).at
+      to = Point { start: at, rest: at, born: i32.wrap(now) }
+      ends.push(Stitch { from: needle.last, to, is_orange: car.stage is :driving(:circling) })
+    }
+  }
+
+  ends
 }
 
 // A thread trails after its car like a rope, which rounds off the corners. Each driver's is slacker
