@@ -21,6 +21,9 @@ const turning_point = pitch - 100
 // This is the chance, in each tick, that a driver who is stuck at a junction tries another way.
 const restlessness = 0.02
 
+// Once this many are waiting to come into a jammed downtown, any more turn back.
+const most_waiting = 60
+
 pub const ticks_per_review = 10 * clock.ticks_per_minute
 
 // `waiting` has the drivers who can't come in yet, because their street is backed up.
@@ -78,11 +81,13 @@ fn Downtown.move_cars(edit self, now: Tick, arrivals: [Driver]) {
 fn Downtown.let_in(edit self, arrivals: [Driver]) {
   @waiting.extend(arrivals)
   for driver in replace(edit @waiting, []) {
-    if @road.room_to_enter(driver.entrance) > 0 {
+    if @road.can_admit(driver.entrance) {
       id = @town.admit(driver)
       @road.add(@town.cars[id].trip)
-    } else {
+    } else if @waiting.size < most_waiting {
       @waiting.push(driver)
+    } else if driver.errand is not none {
+      @outcomes.found_nothing += 1
     }
   }
 }

@@ -105,12 +105,13 @@ test "automatic prices cut the circling by a third or more, and turn some people
   expect priced.meters.price(25) >= 200 and priced.meters.price(28) == 0
 }
 
-test "even the jam of a downtown with no parking clears once people stop coming" {
+test "even a whole day with no parking never locks the streets, and they clear once people stop coming" {
   set_time_limit(2m)
   var downtown = all_gardens()
-  _ = run_hours(edit downtown, 11, 17)
+  _ = run_hours(edit downtown, 7, 22)
   expect Census.of(downtown.town).circling > 100
-  for now in 17 * ticks_per_hour..27 * ticks_per_hour { downtown.step(now, []) }
+  expect downtown.waiting.size <= 60
+  for now in 22 * ticks_per_hour..28 * ticks_per_hour { downtown.step(now, []) }
   expect downtown.waiting.is_empty() and downtown.town.departed == downtown.town.arrived
 }
 

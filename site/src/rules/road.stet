@@ -10,6 +10,9 @@ pub const gap = 74
 // One more car than this would have to wait in the junction behind.
 const cars_per_lane = (pitch - 2 * streets.stop_line) / gap + 1
 
+// Downtown's lanes hold 1,148 cars, and if they all filled up, nobody could ever move again.
+const most_cars = 700
+
 // Half of the cycle is about the time that a block takes, and neighboring lights alternate. So a
 // car that goes straight on rides a green wave.
 const light_cycle = 88
@@ -21,7 +24,7 @@ pub fn is_green(junction: Junction, heading: Heading, now: Tick) -> Bool {
 }
 
 // Where the cars are in each lane, as of the start of a tick.
-pub type Road { lanes: List<List<Along>> }
+pub type Road { lanes: List<List<Along>>, car_count: Int = 0 }
 
 // The grid has a ring of junctions outside downtown.
 const grid_columns = streets.columns + 3
@@ -37,13 +40,21 @@ pub fn Road.new() -> Road {
 
 pub fn Road.survey(edit self, cars: [Car]) {
   for edit lane in @lanes { lane.clear() }
+  @car_count = 0
   for car in cars {
     if car.is_driving() { @add(car.trip) }
   }
 }
 
 // A car that joins a lane is added at once, so that no other takes the same opening.
-pub fn Road.add(edit self, trip: Trip) { @lanes[index_of(trip.lane())].push(trip.along) }
+pub fn Road.add(edit self, trip: Trip) {
+  @lanes[index_of(trip.lane())].push(trip.along)
+  @car_count += 1
+}
+
+pub fn Road.can_admit(self, entrance: Lane) -> Bool {
+  @car_count < most_cars and @room_to_enter(entrance) > 0
+}
 
 pub fn Road.is_full(self, lane: Lane) -> Bool { @lanes[index_of(lane)].size >= cars_per_lane }
 
