@@ -1,14 +1,17 @@
 // The page: a map of downtown, with tools under it and a panel of figures beside it.
 import widgets/tooltips
+import ./commands
 import ./map { TownMap }
+import ./panel/help { Help }
 import ./panel/panel { Panel }
 import ./panel/toolbar { Toolbar }
 
 view Page() {
-  <main class="dark">
+  <main class="dark" on.keydown={commands.press(event)}>
     <Panel/>
     <TownMap/>
     <Toolbar/>
+    if commands.shows_help { <Help/> }
     <tooltips.Tooltips/>
   </main>
 }

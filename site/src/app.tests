@@ -1,4 +1,4 @@
-import test_tabs { css, wait }
+import test_tabs { css, open_tab, wait }
 import ./rules/tally { Outcomes }
 import ./tab { open_town }
 import ./world { World }
@@ -75,4 +75,31 @@ fn figures(before: Outcomes, after: Outcomes) -> List<Text> {
     "{(F64(after.walked - before.walked) / F64(parked) / 10.0).to_fixed(0)} m",
     "${(F64(after.takings - before.takings) / 100.0).round().to_fixed(0)}",
   ]
+}
+
+test "the keys choose a tool, skip an hour and open the help" {
+  page = open_tab("/")
+  page.press("3")
+  expect page.is_visible("Pave over")
+  page.press("s")
+  page.press("p")
+  expect page.texts(css(".timekeeper strong")) == ["12:30 pm"]
+  expect page.attribute("Pause", "aria-pressed") == "true"
+  page.press("?")
+  expect page.is_visible("Things to try")
+  page.click("Back to the town")
+  expect not page.is_visible("Things to try")
+}
+
+test "the page fits a phone, with the map and every tool in sight" {
+  set_time_limit(5m)
+  page = open_town()
+  page.resize(390, 800)
+  for tool in ["Price", "Automatic", "Garden", "Follow"] {
+    page.click(tool)
+    expect not page.overflows_horizontally(css("html"))
+    expect page.bounding_box(tool).y < 500.0
+  }
+
+  expect page.bounding_box(css("canvas")).width == 390.0
 }

@@ -9,7 +9,7 @@ import ./scene/marks { Mark }
 pub type Brush = price(Price) | automatic | garden(is_planting: Bool)
 
 // A street is shared between the blocks on each side of it, as far as its center line.
-fn block_under(at: Vec2) -> Block? {
+pub fn block_under(at: Vec2) -> Block? {
   cell = (at / layout.pitch).map(shading.floor)
   streets.block_at(try cell.x.to_int(), try cell.y.to_int())
 }

@@ -4,6 +4,7 @@ import gpu
 import graphics
 import shading { vec2 }
 import extra/zoomable/buttons
+import ./brush
 import ./panel/tags { Tags }
 import ./pointing
 import ./scene/scene { Scene }
@@ -13,6 +14,7 @@ import ./tools
 var screen: HTMLCanvasElement? = none
 var has_gpu: Bool? = none
 live shown = pointing.camera.shown()
+live pointed_at = if pointing.place is some(at) { brush.block_under(at) } else { none }
 
 // A browser may take its GPU away, as after a long sleep, and then have none for a while. The world
 // isn't kept on the GPU, so it carries on from where it was.
@@ -57,10 +59,12 @@ pub view TownMap() {
       on.pointercancel={pointing.cancel(event)}
       on.pointerleave={pointing.leave()}
       on.wheel={pointing.turn_wheel(event)}
+      tabindex="0"
+      on.keydown={pointing.press_key(event)}
       on.contextmenu={event.prevent_default()}
     ></canvas>
     if @has_gpu == true {
-      <Tags camera={@shown}/>
+      <Tags camera={@shown} pointed_at={@pointed_at}/>
       <buttons.Buttons
         can_zoom_in={pointing.camera.can_zoom_in()}
         can_zoom_out={pointing.camera.can_zoom_out()}

@@ -1,7 +1,7 @@
-// What the pointer and the wheel do on the map. One finger or the main button uses the tool. Two
-// fingers, another button or the wheel move the camera.
+// What the pointer, the wheel and the arrow keys do on the map. One finger or the main button uses
+// the tool. Two fingers, another button or the wheel move the camera.
 import shading { Vec2 }
-import extra/gestures { Motion }
+import extra/gestures
 import ./camera { Camera }
 import ./tools
 
@@ -19,7 +19,11 @@ pub fn resize(size: Vec2) { @camera.size = size }
 
 pub fn zoom_by(scale: F64) { @camera.zoom_by(scale) }
 
-pub fn move_camera(motion: Motion) { @camera.follow(motion) }
+pub fn press_key(event: KeyEvent) {
+  motion = gestures.key(event, F64(@camera.size.x), F64(@camera.size.y)) else return
+  event.prevent_default()
+  @camera.follow(motion)
+}
 
 pub fn press(event: PointerEvent) {
   @pointers.press(event)

@@ -1,7 +1,8 @@
 // The figures that the page shows. They're taken a few times a second, so that they can be read.
 import ./rules/clock { Tick }
 import ./rules/history { History }
-import ./rules/meters { Meter, Percent }
+import ./rules/meters { Meter, Occupancy, Percent }
+import ./rules/streets
 import ./rules/tally { Census, Outcomes }
 import ./story { Story }
 import ./world { World }
@@ -10,6 +11,7 @@ pub data Report {
   now: Tick,
   census: Census,
   meters: List<Meter>,
+  occupancies: List<Occupancy>,
   target: Percent,
   yours: Figures,
   untouched: Figures,
@@ -22,6 +24,7 @@ pub fn Report.of(world: World) -> Report {
     now: study.now,
     census: Census.of(study.yours.town),
     meters: study.yours.meters.blocks,
+    occupancies: List.filled_by(streets.block_count, block => study.yours.town.occupancy(block)),
     target: study.yours.meters.target,
     yours: Figures.of(study.yours.history),
     untouched: Figures.of(study.untouched.history),

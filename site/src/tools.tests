@@ -15,6 +15,8 @@ test "a drag paints its price on the blocks that it crosses" {
   sweep(page, (468.0, 108.0), (468.0, 110.0))
   point_to(page, 36.0, 324.0)
   expect page.texts(css(".price")) == ["$8", "$8", "$1"]
+  taken = World(1).study.yours.town.spots[28 * 28..29 * 28].count(spot => spot.car is not none)
+  expect page.texts(css(".fullness")) == ["{(F64(taken) / 0.28).to_fixed(0)}% full"]
 
   tag = page.bounding_boxes(css(".price"))[2]
   canvas = page.bounding_box(css("canvas"))

@@ -1,5 +1,6 @@
 // The column beside the map, which says what the traffic is doing.
 import icons { Icon }
+import ../commands
 import ../rules/clock
 import ../rules/tally { Census }
 import ../session { Pace }
@@ -12,7 +13,8 @@ pub view Panel() {
     <header>
       <h1>"Once More Around the Block"</h1>
       <p class="muted">
-        "Paint parking prices onto the map, and see how much of the traffic was only looking for a space."
+        "Paint parking prices onto the map, and see how much of the traffic was only looking for a space. "
+        <button class="link" on.click={commands.show_help(true)}>"How it works"</button>
       </p>
     </header>
     <Timekeeper/>

@@ -1,7 +1,10 @@
-// The labels over the map: each landmark's name, and each price.
+// The labels over the map: each landmark's name, each price, and how full the block under the
+// pointer is.
 import shading { Camera2d }
 import ../rules/districts
-import ../rules/meters { Meter, Price }
+import ../rules/meters { Meter, Occupancy, Price }
+import ../rules/streets { Block }
+import ../rules/tally
 import ../scene/curbs
 import ../scene/layout
 import ../session
@@ -24,14 +27,22 @@ table landmark(use: districts.Use) -> Str? {
   else     => none
 }
 
-pub view Tags(camera: Camera2d) {
+pub view Tags(camera: Camera2d, pointed_at: Block?) {
   for block, meter in session.report.meters key block {
     place = (layout.block_center(block) - camera.top_left) / camera.size * 100
     <div class="tag" style.left="{F64(place.x)}%" style.top="{F64(place.y)}%">
       if landmark(districts.use_of(block)) is some(name) { <span class="landmark">{name}</span> }
       if meter.price > 0 or meter.is_automatic { <PriceTag meter={meter}/> }
+      if pointed_at == block {
+        <span class="fullness">{fullness(session.report.occupancies[block])}</span>
+      }
     </div>
   }
+}
+
+fn fullness(occupancy: Occupancy) -> Text {
+  if occupancy.spaces == 0 { return "All gardens" }
+  "{tally.percent(occupancy.taken, occupancy.spaces)}% full"
 }
 
 view PriceTag(meter: Meter) {

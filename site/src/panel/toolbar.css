@@ -6,3 +6,10 @@
 .swatches button[aria-pressed="true"] { box-shadow: 0 0 0 2px var(--panel), 0 0 0 4px white; }
 .target { display: flex; align-items: center; gap: 0.7rem; white-space: nowrap; }
 .target input { width: 9rem; }
+
+@media (max-width: 760px) {
+  .toolbar { padding-inline: 0.6rem; border-bottom: 1px solid var(--line); }
+  .settings { gap: 0.5rem; }
+  .swatches { gap: 0.25rem; }
+  .swatches button { width: 2.3rem; font-size: 0.9rem; }
+}

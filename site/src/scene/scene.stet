@@ -111,7 +111,8 @@ fn draw_gardens(edit pass: RenderPass, beds: [Bed], seen: View) {
 
 fn street_life(world: World, seen: View) -> List<Mark> {
   now = world.study.now
-  signals.all_signals(now, seen) + walkers.all_walkers(world.study.yours.town.cars, now, world.lag())
+  signals.all_signals(now, seen)
+    + walkers.all_walkers(world.study.yours.town.cars, now, world.lag())
 }
 
 fn spotlight_of(world: World) -> List<Mark> {

@@ -1,5 +1,5 @@
-// The traffic lights, as a bar across each lane. From afar they'd only flicker, so they fade in as the
-// map is zoomed.
+// The traffic lights, as a bar across each lane. From afar they'd only flicker, so they fade in as
+// the map is zoomed.
 import shading { smoothstep, srgb }
 import ../rules/road
 import ../rules/streets { Heading, Junction }
@@ -16,7 +16,9 @@ pub fn all_signals(now: Int, view: View) -> List<Mark> {
   if strength == 0 { return all }
   for column in 0..=streets.columns {
     for row in 0..=streets.rows {
-      for heading in Heading.all { all.push(signal(Junction { column, row }, heading, now, strength)) }
+      for heading in Heading.all {
+        all.push(signal(Junction { column, row }, heading, now, strength))
+      }
     }
   }
 
@@ -24,7 +26,9 @@ pub fn all_signals(now: Int, view: View) -> List<Mark> {
 }
 
 fn signal(junction: Junction, heading: Heading, now: Int, strength: F32) -> Mark {
-  middle = layout.meters(junction.point()) - forward(heading) * 5.4 + forward(heading.right()) * layout.lane_offset
+  middle = layout.meters(junction.point())
+    - forward(heading) * 5.4
+    + forward(heading.right()) * layout.lane_offset
   half = forward(heading.right()) * 1.2
   color = if road.is_green(junction, heading, now) { go } else { stop }
   marks.line(middle - half, middle + half, 0.5, color.with_alpha(strength * 0.7))

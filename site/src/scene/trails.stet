@@ -104,8 +104,10 @@ pub fn Stitch.quad(self, now: i32, view: View) -> Quad {
 pub fn Stitch.color_at(self, uv: Vec2, now: i32, view: View) -> Rgba {
   from_middle = (uv.y * 2 - 1).abs() * (half_width(view) + view.pixel)
   amount = view.cover(from_middle - half_width(view)) * @strength(now) * cars.visibility(@to.start)
+
+  // From afar, a thread is drawn wider than it is, and is fainter to make up for some of that.
   if @is_orange {
-    rgba(1, 0.27, 0.015, 0.8) * amount * 0.8
+    rgba(1, 0.27, 0.015, 0.8) * amount * mix(0.3, 0.85, 0.22 / half_width(view))
   } else {
     cars.blue.opaque() * amount * 0.8
   }

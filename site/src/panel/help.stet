@@ -1,0 +1,31 @@
+// Explains the town, and suggests some things to try.
+import widgets/dialog
+import widgets/shortcuts
+import ../commands
+
+pub view Help() {
+  <dialog.Dialog class="help" aria-label="How it works" on.close={commands.show_help(false)}>
+    <header>
+      <h2>"How it works"</h2>
+      <button class="small" on.click={commands.show_help(false)}>"Back to the town"</button>
+    </header>
+    <p>
+      "Each driver has an errand, a budget and a limit to how far they'll walk. They know only the spaces that they've passed, and weigh each empty one against the chance of a closer one. Once they've gone by their door without parking, they're circling, and turn orange."
+    </p>
+    <p>
+      "The same drivers also visit a second downtown, which is left alone with all of its parking free. The panel compares yours with that one. It's all made up, so it shows an idea and predicts nothing."
+    </p>
+    <h3>"Things to try"</h3>
+    <ul>
+      <li>"Paint $3 on the Market alone, and see where its knot goes."</li>
+      <li>
+        "Make every block automatic, and skip ahead. Who is better off, and who is priced out?"
+      </li>
+      <li>"Plant a street from end to end. Can prices make up for the lost spaces?"</li>
+      <li>"Get ready for the Theater's crowd, which comes at about seven."</li>
+    </ul>
+    <h3>"Getting around"</h3>
+    <p>"Scroll or pinch to zoom. Drag with two fingers or the right button to move the map."</p>
+    <div class="keys"><shortcuts.Sheet commands={commands.all}/></div>
+  </dialog.Dialog>
+}
