@@ -124,3 +124,44 @@ test "nobody goes all the way around a block in an empty town" {
     expect story.count(car => car.stage is :driving(:circling)) * searching_speed < 4 * pitch
   }
 }
+
+type Change =
+  | paint(streets.Block, meters.Price)
+  | automate(streets.Block)
+  | plant(streets.Block)
+  | pave(streets.Block)
+
+fn apply(edit downtown: Downtown, change: Change) {
+  match change {
+    :paint(block, price) => downtown.meters.paint(block, price)
+    :automate(block) => downtown.meters.automate(block)
+    :plant(block) | :pave(block) => {
+      for space in block * 28..(block + 1) * 28 {
+        downtown.town.set_garden(space, change is :plant(_))
+      }
+    }
+  }
+}
+
+test "whatever is changed, drivers park only where they've just looked, and the takings add up" (
+  changes: List<Change>,
+  seed: u8,
+) {
+  set_time_limit(2m)
+  var downtown = Downtown(), demand = Demand(seed), paid = 0
+  for tick in 0..600 {
+    if tick % 20 == 0 and changes.get(tick / 20) is some(change) { apply(edit downtown, change) }
+    now = 12 * ticks_per_hour + tick
+    downtown.step(now, demand.arrivals(now))
+    for car in downtown.town.cars {
+      if car.stage is :parked(stay) and stay.since == now {
+        expect car.trip.sightings.last()?.space == stay.space
+        expect car.driver.errand is some(errand)
+          and errand.walk_from(stay.space) <= errand.tolerance
+        paid += car.paid
+      }
+    }
+  }
+
+  expect downtown.outcomes.takings == paid
+}

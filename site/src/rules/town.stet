@@ -4,7 +4,7 @@ import ./clock { Tick }
 import ./driver { Driver }
 import ./meters { Meters, Occupancy }
 import ./streets { Block, Heading, Space, space_count, spaces_per_block }
-import ./trip { Trip }
+import ./trip { Sighting, Trip }
 
 // A car's place in `Town.cars`. Once it has gone, a later car may take that place.
 pub type CarId = Size
@@ -79,6 +79,23 @@ pub fn Town.admit(edit self, driver: Driver) -> ignorable CarId {
 // space is returned.
 pub fn Town.drive(edit self, id: CarId, distance: Size, meters: Meters) -> Space? {
   require id < @cars.size and @cars[id].is_driving()
+  spec known = (old @cars)[id].trip.sightings
+
+  // A driver learns of nothing but the space that they've come up to, and sees it as it is.
+  claim if result is some(space) {
+    @cars[id].trip.is_past(space)
+      and @cars[id].trip.sightings
+        == known + [
+          Sighting {
+            space,
+            leg: @cars[id].trip.leg(),
+            price: meters.price(streets.block_of(space)),
+            is_empty: @spots[space].car is none and not @spots[space].is_garden,
+          },
+        ]
+  } else {
+    @cars[id].trip.sightings == known
+  }
 
   edit car = @cars[id]
   car.speed = distance
@@ -150,7 +167,10 @@ pub fn Town.set_garden(edit self, space: Space, is_garden: Bool) {
 }
 
 pub fn Town.occupancy(self, block: Block) -> Occupancy {
-  claim result.taken <= result.spaces <= spaces_per_block
+  spec own = range_list(0, spaces_per_block).map(k => @spots[block * spaces_per_block + k])
+
+  claim result.spaces == own.count(spot => not spot.is_garden)
+  claim result.taken == own.count(spot => not spot.is_garden and not spot.is_empty())
 
   spots = @spots[block * spaces_per_block..(block + 1) * spaces_per_block]
   Occupancy {
