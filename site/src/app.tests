@@ -60,10 +60,13 @@ test "the past hour's figures compare the user's downtown with the one that's le
   expect page.texts(css(".figure")) == figures(before, study.yours.outcomes)
   expect page.texts(css(".otherwise"))
     == figures(before, study.untouched.outcomes).map(figure => "left alone, {figure}")
-  expect page.bounding_box(css("polyline.yours")).y
-    >= page.bounding_box(css("polyline.untouched")).y
-  expect page.attribute(css("polyline.yours"), "points")
-    != page.attribute(css("polyline.untouched"), "points")
+
+  // The chart is 96 high for 40%, and these are where its two lines end.
+  for (line, downtown) in [("yours", study.yours), ("untouched", study.untouched)] {
+    share = downtown.history.circling().last() else panic("there are readings by now")
+    points = page.attribute(css("polyline.{line}"), "points") else ""
+    expect points.ends_with(" 262.0,{(96.0 - share * 2.4).to_fixed(1)}")
+  }
 }
 
 fn figures(before: Outcomes, after: Outcomes) -> List<Text> {

@@ -80,6 +80,9 @@ test "orange threads circle City Hall, and blue ones follow through traffic" {
     expect count_across(page, streets.space_at(6, heading, 3), is_orange) == 0
   }
 
+  // City Hall's lawn is warmed by the glow of its knot, and the library's is not.
+  expect color_of(page, 84.0, 116.0).r > Int(color_of(page, 84.0, 260.0).r) + 20
+
   // Nothing but a thread can be 4.5 meters behind a car, since cars keep their distance.
   // Orange threads can hide it, so this looks only at the cars that are clear of those.
   world = World(1)
@@ -115,6 +118,12 @@ test "at night the town is dark but for its lamps, and the small hours go by qui
   expect lamp.r > 120 and lamp.r > lamp.b
   expect brightness(unlit) < 80 and unlit.b > unlit.r
   expect marquee.r > 130
+
+  var midnight = World(1)
+  midnight.skip(13 * 1200)
+  for car in mid_block(midnight.study.yours.town.cars, :leaving) {
+    expect color_in(page, car.trip.lane(), car.trip.along - car.speed + 42, 1.8).r > 100
+  }
 
   page.click("Play")
   wait(1s)

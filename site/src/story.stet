@@ -26,13 +26,17 @@ pub fn Story.of(car: Car) -> Story {
 
 fn plan(errand: Errand) -> Text {
   place = districts.use_of(streets.block_of(errand.door)).place
-  "Came for {place}, for {words.duration(errand.minutes)}. Can pay {words.dollars(errand.budget)}, and will walk {words.distance(errand.tolerance)}."
+  (budget, walk) = (words.dollars(errand.budget), words.distance(errand.tolerance))
+  "Came for {place}, for {words.duration(errand.minutes)}. Can pay {budget}, and will walk {walk}."
 }
 
 fn status(car: Car, errand: Errand) -> Text {
   match car.stage {
     :driving(:through | :arriving) => "On the way."
-    :driving(:circling) => "Circling, after {car.trip.leg().with_noun("block", "blocks")}. Will give up at {errand.patience}."
+    :driving(:circling) => {
+      driven = car.trip.leg().with_noun("block", "blocks")
+      "Circling, after {driven}. Will give up at {errand.patience}."
+    }
     :driving(:giving_up) => "Gave up, and is going home."
     :driving(:leaving) => "Done, and going home."
     :parked(stay) => {

@@ -13,6 +13,8 @@ test "a drag paints its price on the blocks that it crosses" {
   sweep(page, (396.0, 36.0), (468.0, 36.0))
   page.click("$1")
   sweep(page, (468.0, 108.0), (468.0, 110.0))
+  page.click("Automatic")
+  sweep(page, (396.0, 36.0), (396.0, 36.0))
   point_to(page, 36.0, 324.0)
   expect page.texts(css(".price")) == ["$8", "$8", "$1"]
   taken = World(1).study.yours.town.spots[28 * 28..29 * 28].count(spot => spot.car is not none)
@@ -33,6 +35,10 @@ test "a drag paints its price on the blocks that it crosses" {
   expect pink.r > 220 and pink.b > pink.g
   expect (Int(bare.r) - bare.g).abs() < 15
   expect brightness(color_of(page, 6.6, 324.0)) > 200
+
+  // The block that was then made automatic has its paint in dashes.
+  expect color_of(page, 396.0, 8.2).b > 220 and color_of(page, 399.3, 8.2).b < 190
+  expect color_of(page, 471.3, 8.2).b > 220
 }
 
 test "automatic prices rise at City Hall and stay at nothing in a quiet corner" {
@@ -98,7 +104,7 @@ test "a pinch zooms and paints nothing, and then a tap paints the block that it'
   expect page.texts(css(".tag:has(.price) .landmark")) == ["Market"]
 }
 
-test "a click on a car shows its driver's story, their door and only the spaces that they've passed" {
+test "a click on a car shows its driver's story, door and memory of spaces" {
   set_time_limit(5m)
   car = World(1).study.yours.town.cars.first_where(
     found => found.stage is :driving(:circling) and found.trip.along > 300 and found.trip.leg() > 8

@@ -3,8 +3,8 @@ import shading { Vec2 }
 import ./rules/clock
 import ./rules/study { Study }
 import ./rules/town { Car, CarId }
-import ./scene/poses
 import ./scene/gardens { Gardens }
+import ./scene/poses
 import ./scene/trails { Trails }
 
 const opening_time = 11 * clock.ticks_per_hour + 30 * clock.ticks_per_minute

@@ -22,7 +22,7 @@ pub view DriverCard(story: Story) {
       <li class="door">"Door"</li>
       <li class="taken">"Taken"</li>
       <li class="usable">"Empty"</li>
-      <li class="dear">"Too dear"</li>
+      <li class="dear">"Too pricey"</li>
     </ul>
   </section>
 }

@@ -143,7 +143,7 @@ fn apply(edit downtown: Downtown, change: Change) {
   }
 }
 
-test "whatever is changed, drivers park only where they've just looked, and the takings add up" (
+test "drivers park only where they've just looked, and the takings add up" (
   changes: List<Change>,
   seed: u8,
 ) {

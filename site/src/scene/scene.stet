@@ -6,8 +6,8 @@ import shading { Camera2d, rgba, transparent }
 import ../world { World }
 import ./cars { Body }
 import ./curbs { Curb }
-import ./ground
 import ./gardens { Bed }
+import ./ground
 import ./lots
 import ./marks { Mark }
 import ./roofs { Prop }
