@@ -135,6 +135,8 @@ pub fn Town.park(edit self, id: CarId, space: Space, meters: Meters, now: Tick) 
           and not spot.is_garden
           and before.paid + errand.fee(price) <= errand.budget)
       and (not result or @cars[id].paid == before.paid + errand.fee(price))
+  } else {
+    not result
   }
 
   claim if result { @cars[id].space() == space } else { identical(self, old self) }
