@@ -81,6 +81,7 @@ fn figures(before: Outcomes, after: Outcomes) -> List<Text> {
 }
 
 test "the keys choose a tool, skip an hour and open the help" {
+  set_time_limit(2m)
   page = open_tab("/")
   page.press("3")
   expect page.is_visible("Pave over")

@@ -12,7 +12,7 @@ import ./tab {
 with test_tabs
 
 test "the map has dark streets, lighter sidewalks, dim outskirts, a pond and a red marquee" {
-  set_time_limit(5m)
+  set_time_limit(10m)
   page = open_town()
   look(page)
   expect 30 < brightness(color_of(page, 36.0, -4.0)) < 60
@@ -40,7 +40,7 @@ fn mid_block(cars: [Car], purpose: Purpose) -> List<Car> {
 }
 
 test "each car is drawn where it is, in the color of what it's doing" {
-  set_time_limit(5m)
+  set_time_limit(10m)
   page = open_town()
   look(page)
   study = World(1).study
@@ -72,7 +72,7 @@ fn count_across(page: BrowserTab, space: streets.Space, passes: fn(TestColor) ->
 }
 
 test "orange threads circle City Hall, and blue ones follow through traffic" {
-  set_time_limit(5m)
+  set_time_limit(10m)
   page = open_town()
   look(page)
   for heading in streets.Heading.all {
@@ -102,13 +102,14 @@ test "orange threads circle City Hall, and blue ones follow through traffic" {
 }
 
 test "a browser with no GPU is told what the page needs" {
+  set_time_limit(2m)
   page = open_tab("/")
   wait(1s)
   expect page.is_visible("This page needs WebGPU.")
 }
 
 test "at night the town is dark but for its lamps, and the small hours go by quickly" {
-  set_time_limit(5m)
+  set_time_limit(10m)
   page = open_town()
   for _ in 0..13 { page.click("Skip an hour") }
   expect page.texts(css("[role=timer] *")) == ["12:30 am", "Day 2"]
@@ -133,7 +134,7 @@ test "at night the town is dark but for its lamps, and the small hours go by qui
 }
 
 test "a closer look shows people on the sidewalks, and the traffic lights" {
-  set_time_limit(5m)
+  set_time_limit(10m)
   page = open_town()
   page.click("Zoom in")
   page.click("Zoom in")

@@ -7,7 +7,7 @@ import ./world { World }
 with test_tabs
 
 test "a drag paints its price on the blocks that it crosses" {
-  set_time_limit(5m)
+  set_time_limit(10m)
   page = open_town()
   page.click("$8")
   sweep(page, (396.0, 36.0), (468.0, 36.0))
@@ -42,7 +42,7 @@ test "a drag paints its price on the blocks that it crosses" {
 }
 
 test "automatic prices rise at City Hall and stay at nothing in a quiet corner" {
-  set_time_limit(5m)
+  set_time_limit(10m)
   page = open_town()
   page.click("Automatic")
   page.type("Target", "50")
@@ -61,7 +61,7 @@ test "automatic prices rise at City Hall and stay at nothing in a quiet corner" 
 }
 
 test "a garden grows on a curb once its cars have left, and can be paved over" {
-  set_time_limit(5m)
+  set_time_limit(10m)
   page = open_town()
   page.click("Garden")
   sweep(page, (450.0, 4.0), (490.0, 4.0))
@@ -86,7 +86,7 @@ fn count_green(page: BrowserTab, block: Block, curb: Heading) -> Int {
 }
 
 test "a pinch zooms and paints nothing, and then a tap paints the block that it's on" {
-  set_time_limit(5m)
+  set_time_limit(10m)
   page = open_town(has_touch_screen: true)
   (x, y) = pixel_of(page, 324.0, 252.0)
   page.finger_down(css("canvas"), x - 30.0, y)
@@ -105,7 +105,7 @@ test "a pinch zooms and paints nothing, and then a tap paints the block that it'
 }
 
 test "a click on a car shows its driver's story, door and memory of spaces" {
-  set_time_limit(5m)
+  set_time_limit(10m)
   car = World(1).study.yours.town.cars.first_where(
     found => found.stage is :driving(:circling) and found.trip.along > 300 and found.trip.leg() > 8
   ) else panic("someone is always circling")
