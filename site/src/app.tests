@@ -1,6 +1,6 @@
-import test_tabs { css, open_tab, wait }
+import test_tabs { BrowserTab, css, open_tab, wait }
 import ./rules/tally { Outcomes }
-import ./tab { open_town }
+import ./tab { open_town, sweep }
 import ./world { World }
 
 with test_tabs
@@ -78,6 +78,45 @@ fn figures(before: Outcomes, after: Outcomes) -> List<Text> {
     "{(F64(after.walked - before.walked) / F64(parked) / 10.0).to_fixed(0)} m",
     "${(F64(after.takings - before.takings) / 100.0).round().to_fixed(0)}",
   ]
+}
+
+// Returns how many are circling at 2:30 pm, and how many found a space, gave up and were priced out
+// in the hour before.
+fn figures_after_three_hours(page: BrowserTab) -> List<Text> {
+  for _ in 0..3 { page.click("Skip an hour") }
+  expect page.texts(css(".timekeeper strong")) == ["2:30 pm"]
+  page.texts(css(".key b"))[..1] + page.texts(css(".figure"))[..3]
+}
+
+test "nobody is priced out of a town that's all gardens" {
+  set_time_limit(10m)
+  page = open_town()
+  page.click(each("$8", "Free"))
+  page.click("Paint all")
+  page.click("Garden")
+  page.click("Paint all")
+  expect figures_after_three_hours(page) == ["328", "0", "97", "0"]
+  expect page.texts(css(".headline strong")) == ["47%"]
+}
+
+test "nobody is priced out by a Market that's all gardens" {
+  set_time_limit(10m)
+  page = open_town()
+  page.click(each("$8", "Free"))
+  sweep(page, (324.0, 252.0), (324.0, 252.0))
+  page.click("Garden")
+  sweep(page, (293.0, 252.0), (355.0, 252.0))
+  sweep(page, (324.0, 221.0), (324.0, 283.0))
+  expect figures_after_three_hours(page) == ["70", "205", "5", "0"]
+}
+
+test "automatic prices with no gardens price some drivers out" {
+  set_time_limit(10m)
+  page = open_town()
+  page.click("Automatic")
+  page.click("Paint all")
+  expect figures_after_three_hours(page) == ["10", "176", "2", "85"]
+  expect page.texts(css(".figure")).last() == "$532"
 }
 
 test "the keys choose a tool, skip an hour and open the help" {

@@ -83,6 +83,67 @@ test "a visitor who can't afford any space leaves without paying" {
   expect downtown.outcomes == Outcomes { priced_out: 1 }
 }
 
+// This errand's driver can pay $1 an hour.
+const thrifty = Errand { ..shopping, minutes: 60, budget: 100 }
+
+test "a visitor to a town of $8 gardens gives up looking, and is priced out if it's paved over" {
+  is_paved = each(false, true)
+  var downtown = all_gardens()
+  for block in 0..streets.block_count {
+    downtown.meters.paint(block, 800)
+    if is_paved { apply(edit downtown, :pave(block)) }
+  }
+
+  story = story_of(edit downtown, visitor(thrifty))
+  if is_paved {
+    expect downtown.outcomes == Outcomes { priced_out: 1 }
+  } else {
+    expect downtown.outcomes == Outcomes { found_nothing: 1 }
+    expect story.last_where(Car.is_searching)?.trip.leg() == thrifty.patience
+  }
+}
+
+// A curb's first few spaces may be gardens. If it's full, those have their last cars in them.
+type GardenCount = Int where 0 <= it <= 7
+data Curb { price: meters.Price, is_full: Bool = false, gardens: GardenCount = 0 }
+
+// Steers a thrifty driver east along these curbs, which start at block 14, and returns the one at
+// whose end they're priced out. The space at their door is taken, and they won't walk from another.
+fn curb_that_prices_out(curbs: [Curb], door_curb: Int) -> Int? {
+  door = streets.space_at(14 + door_curb, :east, 3)
+  var downtown = Downtown()
+  id = downtown.town.admit(visitor(Errand { ..thrifty, door, tolerance: 0 }))
+  for k, curb in curbs {
+    downtown.meters.paint(14 + k, curb.price)
+    for slot in 0..7 {
+      space = streets.space_at(14 + k, :east, slot)
+      if curb.is_full or space == door {
+        expect downtown.town.park(downtown.town.admit(visitor(shopping)), space, Meters(), 0)
+      }
+
+      downtown.town.set_garden(space, slot < curb.gardens)
+    }
+  }
+
+  for now in 0..ticks_per_hour {
+    downtown.step(now, [])
+    trip = downtown.town.cars[id].trip
+    if trip.signal is none { continue }
+    if downtown.outcomes.priced_out == 1 { return trip.leg() - 1 }
+    if trip.leg() == curbs.size { return none }
+    downtown.town.signal(id, :east)
+  }
+
+  panic("it takes less than an hour to cross town")
+}
+
+test "gardens neither count toward being priced out, nor start the count again" {
+  (free, dear) = (Curb { price: 0, is_full: true }, Curb { price: 300 })
+  gardens = Curb { price: 300, gardens: 7, is_full: each(false, true) }
+  expect curb_that_prices_out([free, dear, gardens], 0) is none
+  expect curb_that_prices_out([free, dear, gardens, dear], 0) == 3
+}
+
 test "one empty space changes nothing that a driver does until they pass it" {
   space: streets.Space = each(9, 10, 11, 16, 17, 18, 24) * 28 + each(3, 10, 17, 24)
   var without = all_gardens(), with_space = all_gardens()
