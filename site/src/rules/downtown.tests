@@ -144,6 +144,26 @@ test "gardens neither count toward being priced out, nor start the count again" 
   expect curb_that_prices_out([free, dear, gardens, dear], 0) == 3
 }
 
+// This many cents an hour is just what a thrifty driver can pay, or a little more.
+type NearLimit = Int where 100 <= it <= 103
+
+test "a driver past their door is priced out once the last 14 real spaces all cost too much" (
+  drawn: [(NearLimit, Bool, GardenCount); 7],
+) {
+  curbs = drawn.map(((price, is_full, gardens)) => Curb { price, is_full, gardens })
+  door_curb = each(0, 4)
+  var dear_in_a_row = 0, expected: Int? = none
+  for k, curb in curbs {
+    for _ in curb.gardens..7 {
+      dear_in_a_row = if curb.price > 100 { dear_in_a_row + 1 } else { 0 }
+    }
+
+    if expected is none and k >= door_curb and dear_in_a_row >= 14 { expected = k }
+  }
+
+  expect curb_that_prices_out(curbs, door_curb) == expected
+}
+
 test "one empty space changes nothing that a driver does until they pass it" {
   space: streets.Space = each(9, 10, 11, 16, 17, 18, 24) * 28 + each(3, 10, 17, 24)
   var without = all_gardens(), with_space = all_gardens()
@@ -225,4 +245,45 @@ test "drivers park only where they've just looked, and the takings add up" (
   }
 
   expect downtown.outcomes.takings == paid
+}
+
+// Returns the cars and the outcomes of half an hour at noon, in which these blocks are all gardens.
+// The changes to other blocks are made along the way.
+fn noon_with_gardens(
+  planted: [streets.Block],
+  price: meters.Price,
+  changes: [Change],
+  seed: Int,
+) -> (List<Car>, Outcomes) {
+  var downtown = Downtown(), demand = Demand(seed)
+  for tick in 0..600 {
+    if tick % 20 == 0 {
+      if changes.get(tick / 20) is some(change) { apply(edit downtown, change) }
+      for block in planted {
+        apply(edit downtown, :plant(block))
+        downtown.meters.paint(block, price)
+      }
+    }
+
+    now = 12 * ticks_per_hour + tick
+    downtown.step(now, demand.arrivals(now))
+  }
+
+  (downtown.town.cars, downtown.outcomes)
+}
+
+test "the price on blocks that were always gardens changes no driver's route or outcome" (
+  others: List<streets.Block>,
+  price: meters.Price,
+  changes: List<Change>,
+  seed: u8,
+) {
+  set_time_limit(2m)
+
+  // The Market is always one of them, since that's where most people are going.
+  planted = others + [25]
+  (free_cars, free_outcomes) = noon_with_gardens(planted, 0, changes, seed)
+  (cars, outcomes) = noon_with_gardens(planted, price, changes, seed)
+  expect cars.map(car => car.trip.route) == free_cars.map(car => car.trip.route)
+  expect outcomes == free_outcomes
 }
