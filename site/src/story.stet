@@ -51,7 +51,7 @@ fn status(car: Car, errand: Errand) -> Text {
 // A searching driver has the latest empty space of the last two blocks in mind, if there was one.
 fn thought(car: Car, errand: Errand) -> Text? {
   if not car.is_searching() or car.trip.sightings.is_empty() { return none }
-  seen = car.trip.sightings.last_where(seen => seen.is_empty and seen.leg + 1 >= car.trip.leg())
+  seen = car.trip.sightings.last_where(seen => seen.is_empty() and seen.leg + 1 >= car.trip.leg())
   Text(
     remark(if seen is some(empty) { choices.judge(errand, car.trip, empty) } else { :unavailable })
   )

@@ -1,6 +1,7 @@
 // How drivers make up their minds. These functions are given a driver's own errand and trip, and
 // never the town, so nobody can act on a space that they haven't passed.
 import ./driver { Driver, Errand }
+import ./meters { Price }
 import ./streets { Lane, Point, pitch }
 import ./trip { Sighting, Trip }
 
@@ -19,26 +20,26 @@ pub type Verdict = unavailable | too_far | too_dear | hoping_for_closer | good_e
 pub fn judge(errand: Errand, trip: Trip, seen: Sighting) -> Verdict {
   // However long they've looked, nobody settles for more than they can pay or walk.
   claim if result is :good_enough {
-    seen.is_empty
-      and seen.price * errand.minutes <= errand.budget * 60
+    seen.look is :empty(price)
+      and price * errand.minutes <= errand.budget * 60
       and errand.walk_from(seen.space) <= errand.tolerance
   }
 
-  if not seen.is_empty { return :unavailable }
+  :empty(price) = seen.look else return :unavailable
   walk = errand.walk_from(seen.space)
   if walk > errand.tolerance { return :too_far }
-  if not errand.can_afford(seen.price) { return :too_dear }
+  if not errand.can_afford(price) { return :too_dear }
 
   // A closer space would save about half of the walk. Missing out would mean more driving, which
   // looks worse the longer that the driver has been at it.
-  chance = chance_of_closer(errand, trip, seen)
+  chance = chance_of_closer(errand, trip, walk, price)
   dread = F64(pitch) * (1.0 + F64(trip.leg()) / 4.0)
   if chance * F64(walk) / 2.0 > (1.0 - chance) * dread { :hoping_for_closer } else { :good_enough }
 }
 
 // Returns the chance, as the driver sees it, that one of the spaces nearer the door will do.
-fn chance_of_closer(errand: Errand, trip: Trip, seen: Sighting) -> F64 {
-  closer_spaces = F64(errand.walk_from(seen.space) * streets.spaces_per_curb / pitch)
+fn chance_of_closer(errand: Errand, trip: Trip, walk: Int, price: Price) -> F64 {
+  closer_spaces = F64(walk * streets.spaces_per_curb / pitch)
   chance_of_room = 1.0 - (1.0 - share_usable(errand, trip)).pow(closer_spaces)
 
   // Once the door is behind them, a closer space means another lap, and someone else may get it
@@ -47,12 +48,12 @@ fn chance_of_closer(errand: Errand, trip: Trip, seen: Sighting) -> F64 {
   chance_in_time = chance_of_room * (if is_past_door { 0.8 } else { 1.0 })
 
   // Prices tend to climb toward a busy door, so a driver who is near their limit is less hopeful.
-  chance_in_time * (1.0 - (F64(errand.fee(seen.price)) / F64(errand.budget + 1)).powi(2))
+  chance_in_time * (1.0 - (F64(errand.fee(price)) / F64(errand.budget + 1)).powi(2))
 }
 
 // A driver who has seen nothing yet supposes that one space in four is free.
 fn share_usable(errand: Errand, trip: Trip) -> F64 {
-  usable = recent(trip).count(seen => seen.is_empty and errand.can_afford(seen.price))
+  usable = recent(trip).count(seen => seen.look is :empty(price) and errand.can_afford(price))
   F64(usable + 1) / F64(recent(trip).size + 4)
 }
 
@@ -61,8 +62,27 @@ fn share_usable(errand: Errand, trip: Trip) -> F64 {
 pub fn is_out_of_patience(errand: Errand, trip: Trip) -> Bool { trip.leg() >= errand.patience }
 
 // Two curbs in a row that cost too much tell a driver that this part of town isn't for them.
+// Gardens neither count toward those nor start the count again.
 pub fn is_priced_out(errand: Errand, trip: Trip) -> Bool {
-  recent(trip).count(seen => not errand.can_afford(seen.price)) == recent_spaces
+  spec prices = trip.sightings.filter_map(seen => seen.look.price())
+
+  claim result
+    == (prices.size >= 14
+      and every price in prices[prices.size - 14..] { price * errand.minutes > errand.budget * 60 })
+
+  var too_dear = 0
+  for at, seen in reverse trip.sightings {
+    invariant too_dear == trip.sightings[at..].filter_map(later => later.look.price()).size
+    invariant too_dear < 14 and too_dear <= prices.size
+    invariant every price in prices[prices.size - too_dear..] { not errand.can_afford(price) }
+
+    price = seen.look.price() else continue
+    if errand.can_afford(price) { return false }
+    too_dear += 1
+    if too_dear == recent_spaces { return true }
+  }
+
+  false
 }
 
 // ## Turning
@@ -100,12 +120,15 @@ pub fn turn_to_circle(errand: Errand, trip: Trip) -> Lane {
 // Returns how far out of their way a driver would go for this lane, by what they remember of it.
 fn promise(errand: Errand, trip: Trip, lane: Lane) -> Int {
   block = lane.block() else return -pitch
-  latest = trip.sightings.last_where(seen => streets.block_of(seen.space) == block) else return 0
-  if not errand.can_afford(latest.price) { return -2 * pitch }
+  latest = trip.sightings.last_where(
+    seen => streets.block_of(seen.space) == block and seen.look is not :garden
+  )
+  price = latest?.look.price() else return 0
+  if not errand.can_afford(price) { return -2 * pitch }
 
   leg = trip.route.find_last_where(driven => driven == lane)
   had_room = trip.sightings.any(
-    seen => seen.leg == leg and seen.is_empty and errand.walk_from(seen.space) <= errand.tolerance
+    seen => seen.leg == leg and seen.is_empty() and errand.walk_from(seen.space) <= errand.tolerance
   )
 
   if had_room { pitch } else { 0 }

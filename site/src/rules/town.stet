@@ -2,9 +2,9 @@
 // these methods, so the rules here hold whatever they decide.
 import ./clock { Tick }
 import ./driver { Driver }
-import ./meters { Meters, Occupancy }
+import ./meters { Meters, Occupancy, Price }
 import ./streets { Block, Heading, Space, space_count, spaces_per_block }
-import ./trip { Sighting, Trip }
+import ./trip { Look, Sighting, Trip }
 
 // A car's place in `Town.cars`. Once it has gone, a later car may take that place.
 pub type CarId = Size
@@ -54,6 +54,15 @@ pub fn Car.is_searching(self) -> Bool { @stage is :driving(:arriving | :circling
 
 pub fn Spot.is_empty(self) -> Bool { @car is none and not @is_garden }
 
+// A space is a garden from the moment that it's marked, even while its last car is in it.
+fn Spot.look(self, price: Price) -> Look {
+  claim (result is :garden) == @is_garden
+  claim (result is :empty(_)) == (@car is none and not @is_garden)
+  claim if @is_garden { result.price() is none } else { result.price() == price }
+
+  if @is_garden { :garden } else if @car is none { :empty(price) } else { :taken(price) }
+}
+
 pub fn Town.new() -> Town { Town { spots: List.filled(space_count, Spot {}) } }
 
 // ## Driving
@@ -89,8 +98,7 @@ pub fn Town.drive(edit self, id: CarId, distance: Size, meters: Meters) -> Space
           Sighting {
             space,
             leg: @cars[id].trip.leg(),
-            price: meters.price(streets.block_of(space)),
-            is_empty: @spots[space].car is none and not @spots[space].is_garden,
+            look: @spots[space].look(meters.price(streets.block_of(space))),
           },
         ]
   } else {
@@ -101,7 +109,7 @@ pub fn Town.drive(edit self, id: CarId, distance: Size, meters: Meters) -> Space
   car.speed = distance
   space = try car.trip.roll(distance)
   if not car.is_searching() { return none }
-  car.trip.note(space, meters.price(streets.block_of(space)), @spots[space].is_empty())
+  car.trip.note(space, @spots[space].look(meters.price(streets.block_of(space))))
   space
 }
 

@@ -35,6 +35,23 @@ test "a garden lets its last car finish, and takes no more" {
   expect not town.park(town.admit(visitor(shopping)), 5, Meters(), 0)
 }
 
+test "a curb shows no price from the moment it's planted, and its old one once it's paved over" {
+  var town = Town(), prices = Meters()
+  prices.paint(14, 150)
+  first = streets.space_at(14, :east, 0)
+  expect town.park(town.admit(visitor(shopping)), first + 1, prices, 0)
+  id = town.admit(visitor(shopping))
+  town.signal(id, :east)
+  expect town.drive(id, 720 + 220, prices) == first
+
+  for space in first..first + 7 { town.set_garden(space, true) }
+  for _ in 0..2 { _ = town.drive(id, streets.space_length, prices) }
+  for space in first..first + 7 { town.set_garden(space, false) }
+  _ = town.drive(id, streets.space_length, prices)
+  expect town.cars[id].trip.sightings.map(seen => seen.look)
+    == [:empty(150), :garden, :garden, :empty(150)]
+}
+
 test "a new car takes the place of one that has gone" {
   var town = Town()
   first = town.admit(visitor(none))

@@ -2,8 +2,19 @@
 import ./meters { Price }
 import ./streets { Along, Heading, Lane, Space, pitch }
 
+// What a driver can tell from the road. A garden has no price, whatever its block charges.
+pub type Look = empty(Price) | taken(Price) | garden
+
 // A space as it was when the driver passed it. `leg` says which lane of the route that was.
-pub data Sighting { space: Space, leg: Size, price: Price, is_empty: Bool }
+pub data Sighting { space: Space, leg: Size, look: Look }
+
+pub fn Sighting.is_empty(self) -> Bool { @look is :empty(_) }
+
+pub table Look.price(self) -> Price? {
+  :empty(price) => price
+  :taken(price) => price
+  :garden       => none
+}
 
 // `route` has every lane so far, and the car is `along` the last of them. It began `start` along
 // the first. `signal` is the way that the driver means to go at the next junction.
@@ -63,8 +74,8 @@ pub fn Trip.is_past(self, space: Space) -> Bool {
   streets.lane_of(space) == @lane() and place <= @along and (@leg() > 0 or @start < place)
 }
 
-pub fn Trip.note(edit self, space: Space, price: Price, is_empty: Bool) {
+pub fn Trip.note(edit self, space: Space, look: Look) {
   proved require @is_past(space)
 
-  @sightings.push(Sighting { space, leg: @leg(), price, is_empty })
+  @sightings.push(Sighting { space, leg: @leg(), look })
 }

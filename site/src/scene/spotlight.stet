@@ -84,12 +84,10 @@ fn destination(errand: Errand) -> List<Mark> {
 
 // A later sighting of a space covers an earlier one.
 fn sighting(seen: Sighting, errand: Errand) -> Mark {
-  color = if not seen.is_empty {
-    taken
-  } else if errand.can_afford(seen.price) {
-    usable
-  } else {
-    too_dear
+  color = match seen.look {
+    :taken(_) | :garden => taken
+    :empty(price) if errand.can_afford(price) => usable
+    :empty(_) => too_dear
   }
 
   Mark {
