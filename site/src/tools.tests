@@ -60,6 +60,19 @@ test "automatic prices rise at City Hall and stay at nothing in a quiet corner" 
   expect page.count(css(".price")) == 0
 }
 
+test "a painted price is still there after the town has run, hurried and skipped an hour" {
+  set_time_limit(5m)
+  page = open_town()
+  page.click("$5")
+  page.click("Paint all")
+  page.click("Skip an hour")
+  page.click("Fast")
+  wait(1600ms)
+  page.click("Pause")
+  expect page.texts(css(".timekeeper strong")) == ["12:42 pm"]
+  expect page.texts(css(".price:not(.automatic)")) == List.filled(35, Text("$5"))
+}
+
 test "a garden grows on a curb once its cars have left, and can be paved over" {
   set_time_limit(10m)
   page = open_town()

@@ -4,7 +4,7 @@ import ./choices
 import ./clock { Tick }
 import ./driver { Driver, Errand }
 import ./history { History, Reading }
-import ./meters { Meters }
+import ./meters { Meters, keeps_settings, reviewed_price }
 import ./road { Road }
 import ./streets { Lane, pitch }
 import ./tally { Census, Outcomes }
@@ -48,6 +48,15 @@ pub fn Downtown.step(edit self, now: Tick, arrivals: [Driver]) {
     @meters.price(block) <= (old @meters).price(block) or may_rise(old @meters, old @town, block)
   }
 
+  claim keeps_settings(old @meters, @meters)
+
+  // Every ten minutes, and at no other time, each automatic price takes one step.
+  claim if now % (10 * clock.ticks_per_minute) == 0 {
+    is_reviewed(old @meters, old @town, @meters)
+  } else {
+    @meters == old @meters
+  }
+
   if now % ticks_per_review == 0 { review_prices(edit @meters, @town) }
   @move_cars(now, arrivals)
   if now % history.ticks_per_reading == 0 {
@@ -60,7 +69,15 @@ spec fn may_rise(meters: Meters, town: Town, block: streets.Block) -> Bool {
   meters.blocks[block].is_automatic and occupancy.taken * 100 > meters.target * occupancy.spaces
 }
 
+spec fn is_reviewed(before: Meters, town: Town, after: Meters) -> Bool {
+  every block in 0..streets.block_count {
+    after.price(block) == reviewed_price(before.blocks[block], before.target, town.occupancy(block))
+  }
+}
+
 fn review_prices(edit meters: Meters, town: Town) {
+  claim is_reviewed(old meters, town, meters) and keeps_settings(old meters, meters)
+
   for block in 0..streets.block_count { meters.review(block, town.occupancy(block)) }
 }
 

@@ -39,6 +39,23 @@ pub fn Meters.automate(edit self, block: Block) {
   @blocks[block].is_automatic = true
 }
 
+// Time alone changes nothing that the user has set: the target, which blocks are automatic, or any
+// painted price.
+pub spec fn keeps_settings(before: Meters, after: Meters) -> Bool {
+  after.target == before.target and every block in 0..block_count {
+    after.blocks[block].is_automatic == before.blocks[block].is_automatic
+      and (before.blocks[block].is_automatic or after.price(block) == before.price(block))
+  }
+}
+
+// This is the price that a review should leave.
+pub spec fn reviewed_price(meter: Meter, target: Int, occupancy: Occupancy) -> Int {
+  if not meter.is_automatic { return meter.price }
+  if occupancy.taken * 100 > target * occupancy.spaces { return min(meter.price + 25, 800) }
+  if occupancy.taken * 100 < (target - 15) * occupancy.spaces { return max(meter.price - 25, 0) }
+  meter.price
+}
+
 // Moves a block's price by one step, if it's automatic and its occupancy is off the target.
 pub fn Meters.review(edit self, block: Block, occupancy: Occupancy) {
   spec before = (old @blocks)[block]
@@ -48,6 +65,7 @@ pub fn Meters.review(edit self, block: Block, occupancy: Occupancy) {
   claim (@price(block) > before.price)
     == (before.is_automatic and is_over and before.price < top_price)
   claim (@price(block) < before.price) == (before.is_automatic and is_under and before.price > 0)
+  claim @price(block) == reviewed_price(before, old @target, occupancy)
 
   // Nobody comes back to a sudden jump, or pays more on a block that stood empty.
   claim (@price(block) - before.price).abs() <= 25

@@ -4,6 +4,7 @@
 import ./clock { Tick }
 import ./demand { Demand }
 import ./downtown { Downtown }
+import ./meters
 
 pub type Study {
   pub readonly now: Tick,
@@ -23,6 +24,8 @@ pub fn Study.new(seed: Int, start: Tick = dawn) -> Study {
 }
 
 pub fn Study.step(edit self) {
+  claim meters.keeps_settings(old @yours.meters, @yours.meters)
+
   @now += 1
   arrivals = @demand.arrivals(@now)
   @yours.step(@now, arrivals)
