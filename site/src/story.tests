@@ -19,9 +19,11 @@ test "a visitor's story follows them from the road to a space, and home" {
   expect Story.of(town.cars[id]).status == "Circling, after 1 block. Will give up at 30."
   expect Story.of(town.cars[id]).thought == "There's room here, but it's too far to walk."
 
-  expect town.park(id, streets.space_at(16, :east, 3), prices, 12 * 1200)
+  space = streets.space_at(16, :east, 3)
+  while town.drive(id, streets.space_length, prices) != space { town.signal(id, :east) }
+  expect town.park(id, space, prices, 12 * 1200)
   expect Story.of(town.cars[id]).status
     == "Parked 72 m from the door until 1:30 pm, and paid $2.25."
-  town.pull_out(id)
+  town.pull_out(id, 12 * 1200 + 1800)
   expect Story.of(town.cars[id]).status == "Done, and going home."
 }

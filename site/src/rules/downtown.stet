@@ -8,7 +8,7 @@ import ./meters { Meters, keeps_settings, reviewed_price }
 import ./road { Road }
 import ./streets { Lane, pitch }
 import ./tally { Census, Outcomes }
-import ./town { Car, CarId, Town }
+import ./town { Car, CarId, Town, only_adds_cars }
 
 // Speeds are in decimeters a tick. Anyone who is looking for a space holds up the cars behind.
 const cruising_speed = 17
@@ -57,11 +57,26 @@ pub fn Downtown.step(edit self, now: Tick, arrivals: [Driver]) {
     @meters == old @meters
   }
 
+  claim keeps_stays(old @town, @town, now)
+
   if now % ticks_per_review == 0 { review_prices(edit @meters, @town) }
   @move_cars(now, arrivals)
   if now % history.ticks_per_reading == 0 {
     @history.add(Reading { census: Census.of(@town), outcomes: @outcomes })
   }
+}
+
+// A parked car is left just as it is until its stay is over, and a new stay begins now.
+spec fn keeps_stays(before: Town, after: Town, now: Tick) -> Bool {
+  before.cars.size <= after.cars.size
+    and every id, car in before.cars {
+      if car.stage is :parked(stay) and now < stay.until { after.cars[id] == car }
+    }
+    and every id, car in after.cars {
+      if car.stage is :parked(stay) and stay.since != now {
+        id < before.cars.size and before.cars[id] == car
+      }
+    }
 }
 
 spec fn may_rise(meters: Meters, town: Town, block: streets.Block) -> Bool {
@@ -83,21 +98,28 @@ fn review_prices(edit meters: Meters, town: Town) {
 
 fn Downtown.move_cars(edit self, now: Tick, arrivals: [Driver]) {
   claim @meters == old @meters
+  claim keeps_stays(old @town, @town, now)
 
   @road.survey(@town.cars)
   @let_in(arrivals)
   for id in 0..@town.cars.size {
+    invariant keeps_stays(old @town, @town, now)
+
     match @town.cars[id].stage {
       :driving(_) => @drive(id, now)
-      :parked(stay) if stay.until <= now => @try_to_pull_out(id, stay.space)
+      :parked(stay) if stay.until <= now => @try_to_pull_out(id, stay.space, now)
       :parked(_) | :gone => {}
     }
   }
 }
 
 fn Downtown.let_in(edit self, arrivals: [Driver]) {
+  claim only_adds_cars(old @town.cars, @town.cars)
+
   @waiting.extend(arrivals)
   for driver in replace(edit @waiting, []) {
+    invariant only_adds_cars(old @town.cars, @town.cars)
+
     if @road.can_admit(driver.entrance) {
       id = @town.admit(driver)
       @road.add(@town.cars[id].trip)
@@ -109,9 +131,13 @@ fn Downtown.let_in(edit self, arrivals: [Driver]) {
   }
 }
 
-fn Downtown.try_to_pull_out(edit self, id: CarId, space: streets.Space) {
+fn Downtown.try_to_pull_out(edit self, id: CarId, space: streets.Space, now: Tick) {
+  proved require id < @town.cars.size
+    and @town.cars[id].stage is :parked(stay)
+    and stay.until <= now
+
   if not @road.can_pull_out(streets.lane_of(space), streets.along_of(space)) { return }
-  @town.pull_out(id)
+  @town.pull_out(id, now)
   @road.add(@town.cars[id].trip)
 }
 
@@ -173,6 +199,10 @@ fn Downtown.dodge_jam(edit self, id: CarId) {
 // ## Searching
 
 fn Downtown.consider_parking(edit self, id: CarId, now: Tick) {
+  proved require id < @town.cars.size
+    and @town.cars[id].trip.sightings.last() is some(last)
+    and @town.cars[id].trip.is_past(last.space)
+
   car = @town.cars[id]
   errand = car.driver.errand else return
   seen = car.trip.sightings.last() else return

@@ -1,6 +1,6 @@
 import ./clock { ticks_per_hour }
 import ./demand { Demand }
-import ./helpers { shopping, visitor }
+import ./helpers { come_up_to, shopping, visitor }
 
 // Runs the usual traffic from one hour to another, and returns the percentage of it that was
 // circling.
@@ -118,7 +118,7 @@ fn curb_that_prices_out(curbs: [Curb], door_curb: Int) -> Int? {
     for slot in 0..7 {
       space = streets.space_at(14 + k, :east, slot)
       if curb.is_full or space == door {
-        expect downtown.town.park(downtown.town.admit(visitor(shopping)), space, Meters(), 0)
+        expect downtown.town.park(come_up_to(edit downtown.town, space), space, Meters(), 0)
       }
 
       downtown.town.set_garden(space, slot < curb.gardens)

@@ -1,5 +1,7 @@
 import ./driver { Driver, Errand }
-import ./streets { Junction, Lane }
+import ./meters { Meters }
+import ./streets { Junction, Lane, Space }
+import ./town { CarId, Town }
 
 // An hour and a half at the middle of block 17's north curb, with $3 to spend and a walk of 100 m.
 pub const shopping = Errand {
@@ -18,4 +20,16 @@ pub fn visitor(errand: Errand?, number: Int = 0) -> Driver {
     exit: Lane { from: Junction { column: 5, row: 0 }, heading: :north },
     errand,
   }
+}
+
+// Lets in a shopper whose door is by this space, and drives them up to it, ready to park.
+pub fn come_up_to(edit town: Town, space: Space) -> CarId {
+  driver = Driver {
+    ..visitor(Errand { ..shopping, door: space }),
+    entrance: streets.lane_of(space),
+  }
+
+  id = town.admit(driver)
+  while town.drive(id, streets.space_length, Meters()) != space {}
+  id
 }

@@ -41,6 +41,26 @@ pub type Town {
   claim @arrived == @cars.count(Car.is_driving) + @cars.count(Car.is_parked) + @departed
   // Nobody pays beyond their budget.
   claim every car in @cars { car.paid <= car.driver.budget() }
+  claim every car in @cars {
+    if car.stage is :parked(stay) { is_fair_stay(car, stay) }
+  }
+
+// A car is parked only in the last space that its driver came up to, which they saw empty and can
+// walk from, and its stay is as long as their errand.
+spec fn is_fair_stay(car: Car, stay: Stay) -> Bool {
+  may_take(car, stay.space)
+    and car.driver.errand is some(errand)
+    and stay.until == stay.since + errand.minutes * clock.ticks_per_minute
+}
+
+spec fn may_take(car: Car, space: Space) -> Bool {
+  car.trip.is_past(space)
+    and car.trip.sightings.last() is some(seen)
+    and seen.space == space
+    and seen.look is :empty(_)
+    and car.driver.errand is some(errand)
+    and errand.walk_from(space) <= errand.tolerance
+}
 
 pub fn Car.is_driving(self) -> Bool { @stage is :driving(_) }
 
@@ -71,6 +91,7 @@ pub fn Town.admit(edit self, driver: Driver) -> ignorable CarId {
   claim result < @cars.size and @cars[result].is_driving() and @cars[result].driver == driver
   claim @cars[result].trip.sightings.is_empty()
   claim @arrived == old @arrived + 1 and @departed == old @departed
+  claim only_adds_cars(old @cars, @cars)
 
   purpose: Purpose = if driver.errand is none { :through } else { :arriving }
   car = Car { driver, trip: Trip(driver.entrance, 0), stage: :driving(purpose) }
@@ -82,6 +103,14 @@ pub fn Town.admit(edit self, driver: Driver) -> ignorable CarId {
 
   @cars.push(car)
   @cars.size - 1
+}
+
+// No car that's in town is touched, and any new one is driving.
+pub spec fn only_adds_cars(before: [Car], after: [Car]) -> Bool {
+  before.size <= after.size and every id, car in after {
+    (id < before.size and car == before[id])
+      or (car.is_driving() and (id >= before.size or before[id].stage is :gone))
+  }
 }
 
 // Moves a car on. If its driver is searching and comes up to a space, they note how it is, and that
@@ -153,6 +182,7 @@ pub fn Town.depart(edit self, id: CarId) {
 // Parks a car and charges its driver. Returns false if the space isn't empty, or costs too much.
 pub fn Town.park(edit self, id: CarId, space: Space, meters: Meters, now: Tick) -> Bool {
   require id < @cars.size and @cars[id].is_driving()
+  proved require may_take(@cars[id], space)
   spec before = (old @cars)[id]
   spec spot = (old @spots)[space]
   spec price = meters.price(streets.block_of(space))
@@ -168,6 +198,7 @@ pub fn Town.park(edit self, id: CarId, space: Space, meters: Meters, now: Tick) 
   }
 
   claim if result { @cars[id].space() == space } else { identical(self, old self) }
+  claim if result { @cars[id].stage is :parked(stay) and stay.since == now }
 
   errand = @cars[id].driver.errand else return false
   fee = errand.fee(meters.price(streets.block_of(space)))
@@ -181,7 +212,9 @@ pub fn Town.park(edit self, id: CarId, space: Space, meters: Meters, now: Tick) 
 }
 
 // Puts a parked car back in the lane beside its space, to drive home.
-pub fn Town.pull_out(edit self, id: CarId) {
+pub fn Town.pull_out(edit self, id: CarId, now: Tick) {
+  proved require id < @cars.size and @cars[id].stage is :parked(stay) and stay.until <= now
+
   space = @cars[id].space() else panic("only a parked car can pull out")
   @spots[space].car = none
   edit car = @cars[id]
