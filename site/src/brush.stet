@@ -58,7 +58,7 @@ fn Brush.paint_block(self, edit downtown: Downtown, block: Block) {
 
 fn plant(edit downtown: Downtown, block: Block, curb: Heading, is_planting: Bool) {
   for slot in 0..streets.spaces_per_curb {
-    downtown.town.set_garden(streets.space_at(block, curb, slot), is_planting)
+    downtown.set_garden(streets.space_at(block, curb, slot), is_planting)
   }
 }
 

@@ -26,19 +26,32 @@ const most_waiting = 60
 
 pub const ticks_per_review = 10 * clock.ticks_per_minute
 
-// `waiting` has the drivers who can't come in yet, because their street is backed up.
+// `waiting` has the drivers who can't come in yet, because their street is backed up. `errands`
+// counts all who have reached the edge of town with one.
 pub type Downtown {
-  pub town: Town,
+  pub readonly town: Town,
   pub meters: Meters,
   pub readonly outcomes: Outcomes = Outcomes {},
   pub readonly waiting: List<Driver> = [],
+  pub readonly errands: Int = 0,
   pub readonly history: History,
   road: Road,
   rng: Rng,
 }
+  // Each errand is either still under way, or has been counted as ending in exactly one way.
+  claim @errands
+    == @waiting.count(Driver.has_errand)
+      + @town.searching()
+      + @outcomes.parked
+      + @outcomes.found_nothing
+      + @outcomes.priced_out
 
 pub fn Downtown.new() -> Downtown {
   Downtown { town: Town(), meters: Meters(), history: History(), road: Road(), rng: random.new(1) }
+}
+
+pub fn Downtown.set_garden(edit self, space: streets.Space, is_garden: Bool) {
+  @town.set_garden(space, is_garden)
 }
 
 pub fn Downtown.step(edit self, now: Tick, arrivals: [Driver]) {
@@ -58,6 +71,7 @@ pub fn Downtown.step(edit self, now: Tick, arrivals: [Driver]) {
   }
 
   claim keeps_stays(old @town, @town, now)
+  claim @errands == old @errands + arrivals.count(Driver.has_errand)
 
   if now % ticks_per_review == 0 { review_prices(edit @meters, @town) }
   @move_cars(now, arrivals)
@@ -99,26 +113,68 @@ fn review_prices(edit meters: Meters, town: Town) {
 fn Downtown.move_cars(edit self, now: Tick, arrivals: [Driver]) {
   claim @meters == old @meters
   claim keeps_stays(old @town, @town, now)
+  claim @errands == old @errands + arrivals.count(Driver.has_errand)
 
   @road.survey(@town.cars)
   @let_in(arrivals)
   for id in 0..@town.cars.size {
     invariant keeps_stays(old @town, @town, now)
 
-    match @town.cars[id].stage {
-      :driving(_) => @drive(id, now)
-      :parked(stay) if stay.until <= now => @try_to_pull_out(id, stay.space, now)
-      :parked(_) | :gone => {}
-    }
+    @move_car(id, now)
   }
+}
+
+fn Downtown.move_car(edit self, id: CarId, now: Tick) {
+  require id < @town.cars.size
+  spec before = (old @town.cars)[id]
+
+  claim @meters == old @meters and @errands == old @errands
+  claim @town.cars.size == (old @town.cars).size
+  claim every other, car in @town.cars { other == id or car == (old @town.cars)[other] }
+  claim if before.stage is :parked(stay) and now < stay.until { @town.cars[id] == before }
+  claim if @town.cars[id].stage is :parked(stay) { stay.since == now or @town.cars[id] == before }
+  claim is_counted(before, @town.cars[id], old @outcomes, @outcomes)
+
+  match @town.cars[id].stage {
+    :driving(_) => @drive(id, now)
+    :parked(stay) if stay.until <= now => @try_to_pull_out(id, stay.space, now)
+    :parked(_) | :gone => {}
+  }
+}
+
+// A search is counted as it ends, under the way that it really ended.
+spec fn is_counted(before: Car, after: Car, was: Outcomes, now: Outcomes) -> Bool {
+  if not before.is_searching() or after.is_searching() { return now == was }
+  errand = before.driver.errand else return false
+  added = (
+    now.parked - was.parked,
+    now.found_nothing - was.found_nothing,
+    now.priced_out - was.priced_out,
+  )
+  if after.is_parked() { return added == (1, 0, 0) }
+  after.stage is :driving(:giving_up)
+    and ((added == (0, 1, 0) and before.trip.leg() >= errand.patience)
+      or (added == (0, 0, 1) and choices.is_priced_out(errand, before.trip)))
 }
 
 fn Downtown.let_in(edit self, arrivals: [Driver]) {
   claim only_adds_cars(old @town.cars, @town.cars)
+  claim @errands == old @errands + arrivals.count(Driver.has_errand)
 
+  // Those who are turned back count as having given up, and only a full queue turns anyone back.
+  claim @outcomes == Outcomes { ..old @outcomes, found_nothing: @outcomes.found_nothing }
+  claim @outcomes == old @outcomes or @waiting.size == 60
+
+  @errands += arrivals.count(Driver.has_errand)
   @waiting.extend(arrivals)
-  for driver in replace(edit @waiting, []) {
+  queue = replace(edit @waiting, [])
+  for at, driver in queue {
     invariant only_adds_cars(old @town.cars, @town.cars)
+    invariant @waiting.size <= 60 and (@outcomes == old @outcomes or @waiting.size == 60)
+    invariant @waiting.count(Driver.has_errand) + @town.searching() + @outcomes.found_nothing
+      == (old @town).searching()
+        + old @outcomes.found_nothing
+        + queue[..at].count(Driver.has_errand)
 
     if @road.can_admit(driver.entrance) {
       id = @town.admit(driver)
@@ -144,6 +200,10 @@ fn Downtown.try_to_pull_out(edit self, id: CarId, space: streets.Space, now: Tic
 // ## Driving
 
 fn Downtown.drive(edit self, id: CarId, now: Tick) {
+  require id < @town.cars.size
+
+  claim is_counted((old @town.cars)[id], @town.cars[id], old @outcomes, @outcomes)
+
   if @town.cars[id].trip.along >= turning_point {
     if not @town.cars[id].trip.lane().to().is_downtown() {
       @town.depart(id)
@@ -167,6 +227,10 @@ fn next_speed(car: Car, room: Int) -> Size {
 }
 
 fn Downtown.plan_turn(edit self, id: CarId) {
+  require id < @town.cars.size
+
+  claim is_counted((old @town.cars)[id], @town.cars[id], old @outcomes, @outcomes)
+
   trip = @town.cars[id].trip
   if trip.signal is none {
     @reconsider_search(id)
@@ -200,8 +264,11 @@ fn Downtown.dodge_jam(edit self, id: CarId) {
 
 fn Downtown.consider_parking(edit self, id: CarId, now: Tick) {
   proved require id < @town.cars.size
+    and @town.cars[id].is_searching()
     and @town.cars[id].trip.sightings.last() is some(last)
     and @town.cars[id].trip.is_past(last.space)
+
+  claim is_counted((old @town.cars)[id], @town.cars[id], old @outcomes, @outcomes)
 
   car = @town.cars[id]
   errand = car.driver.errand else return

@@ -47,7 +47,7 @@ fn stages(story: [Car]) -> List<Text> {
 
 fn all_gardens() -> Downtown {
   var downtown = Downtown()
-  for space in 0..streets.space_count { downtown.town.set_garden(space, true) }
+  for space in 0..streets.space_count { downtown.set_garden(space, true) }
   downtown
 }
 
@@ -121,7 +121,7 @@ fn curb_that_prices_out(curbs: [Curb], door_curb: Int) -> Int? {
         expect downtown.town.park(come_up_to(edit downtown.town, space), space, Meters(), 0)
       }
 
-      downtown.town.set_garden(space, slot < curb.gardens)
+      downtown.set_garden(space, slot < curb.gardens)
     }
   }
 
@@ -167,7 +167,7 @@ test "a driver past their door is priced out once the last 14 real spaces all co
 test "one empty space changes nothing that a driver does until they pass it" {
   space: streets.Space = each(9, 10, 11, 16, 17, 18, 24) * 28 + each(3, 10, 17, 24)
   var without = all_gardens(), with_space = all_gardens()
-  with_space.town.set_garden(space, false)
+  with_space.set_garden(space, false)
   one = story_of(edit without, visitor(shopping))
   for tick, car in story_of(edit with_space, visitor(shopping)) {
     if car.trip.is_past(space) { return }
@@ -217,9 +217,7 @@ fn apply(edit downtown: Downtown, change: Change) {
     :paint(block, price) => downtown.meters.paint(block, price)
     :automate(block) => downtown.meters.automate(block)
     :plant(block) | :pave(block) => {
-      for space in block * 28..(block + 1) * 28 {
-        downtown.town.set_garden(space, change is :plant(_))
-      }
+      for space in block * 28..(block + 1) * 28 { downtown.set_garden(space, change is :plant(_)) }
     }
   }
 }
@@ -286,4 +284,88 @@ test "the price on blocks that were always gardens changes no driver's route or 
   (cars, outcomes) = noon_with_gardens(planted, price, changes, seed)
   expect cars.map(car => car.trip.route) == free_cars.map(car => car.trip.route)
   expect outcomes == free_outcomes
+}
+
+// ## How errands end
+
+// These all reach the same entrance at once. Every second one has the errand.
+fn crowd(size: Int, errand: Errand) -> List<Driver> {
+  List.filled_by(
+    size,
+    k => visitor(if k % 2 == 0 { some(errand) } else { none }, number: 100_000 + k),
+  )
+}
+
+test "once 60 are waiting the rest turn back, and those with errands have given up" {
+  (size, gave_up) = each((61, 0), (62, 0), (63, 1), (100, 19))
+  var downtown = Downtown()
+  downtown.step(1, crowd(size, shopping))
+  expect downtown.town.arrived == 1
+  expect downtown.waiting == crowd(size, shopping)[1..61]
+  expect downtown.outcomes == Outcomes { found_nothing: gave_up }
+}
+
+type Ending = under_way | parked | gave_up | priced_out
+
+// Tells how a driver's errand stands by looking at their car, and not at the town's figures.
+fn ending_of(car: Car, errand: Errand) -> Ending {
+  if car.is_parked() { return :parked }
+  if car.stage is :driving(:arriving | :circling) { return :under_way }
+  door = streets.lane_of(errand.door)
+  prices = car.trip.sightings.filter_map(seen => seen.look.price()).reversed()
+  is_too_dear =
+    prices.size >= 14 and prices[..14].all(price => price * errand.minutes > errand.budget * 60)
+  is_past_door = car.trip.route.has(door) or car.trip.route.has(door.opposite())
+  if is_too_dear and is_past_door { :priced_out } else { :gave_up }
+}
+
+test "each errand ends once, and the figures agree with a ledger of every driver" (
+  changes: List<Change>,
+  seed: u8,
+) {
+  set_time_limit(2m)
+  var downtown = Downtown(), demand = Demand(seed), ledger = Map<Int, Ending>()
+  for block in 14..21 { downtown.meters.paint(block, 300) }
+  for tick in 0..600 {
+    if tick % 20 == 0 and changes.get(tick / 20) is some(change) { apply(edit downtown, change) }
+    now = 12 * ticks_per_hour + tick
+    var arrivals = demand.arrivals(now)
+    if tick == 0 {
+      // These overflow the edge of town. Some can't pay, and the rest soon lose patience.
+      for k, driver in crowd(100, thrifty) {
+        errand =
+          driver.errand.map(own => Errand { ..own, patience: if k % 4 == 0 { 2 } else { 9 } })
+        arrivals.push(Driver { ..driver, errand })
+      }
+    }
+
+    downtown.step(now, arrivals)
+    for driver in arrivals.filter(Driver.has_errand) {
+      is_here = downtown.waiting.has(driver) or downtown.town.cars.any(car => car.driver == driver)
+      ledger[driver.number] = if is_here { :under_way } else { :gave_up }
+    }
+
+    for car in downtown.town.cars {
+      errand = car.driver.errand else continue
+      if ledger.get(car.driver.number) == :under_way {
+        ledger[car.driver.number] = ending_of(car, errand)
+      } else {
+        expect not car.is_searching()
+      }
+    }
+
+    outcomes = downtown.outcomes
+    expect downtown.errands == ledger.size
+    expect [outcomes.parked, outcomes.found_nothing, outcomes.priced_out]
+      == [Ending.parked, :gave_up, :priced_out].map(
+        ending => ledger.count((_, own) => own == ending)
+      )
+  }
+
+  if changes.is_empty() {
+    expect downtown.outcomes.parked > 0 and downtown.outcomes.priced_out > 0
+    expect downtown.town.cars.any(
+      car => car.stage is :driving(:giving_up) and car.driver.errand?.patience == 2
+    )
+  }
 }

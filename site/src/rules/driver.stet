@@ -11,6 +11,9 @@ pub data Errand { door: Space, minutes: Minutes, budget: Size, tolerance: Size, 
 
 // A driver with no errand is only passing through. `number` tells one driver from another.
 pub data Driver { number: Int, entrance: Lane, exit: Lane, errand: Errand? = none }
+  where entrance.to().is_downtown()
+
+pub fn Driver.has_errand(self) -> Bool { @errand is not none }
 
 pub fn Driver.budget(self) -> Size { @errand?.budget else 0 }
 

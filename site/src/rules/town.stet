@@ -44,6 +44,21 @@ pub type Town {
   claim every car in @cars {
     if car.stage is :parked(stay) { is_fair_stay(car, stay) }
   }
+  // Nobody drives out of town while they're still searching.
+  claim every car in @cars {
+    if car.is_searching() { car.driver.has_errand() and stays_downtown(car.trip) }
+  }
+  // A search that has ended never starts again.
+  claim every method except [admit] {
+    @cars.size == (old @cars).size and every id, car in @cars {
+      if car.is_searching() { (old @cars)[id].is_searching() }
+    }
+  }
+
+spec fn stays_downtown(trip: Trip) -> Bool {
+  trip.lane().to().is_downtown()
+    and if trip.signal is some(heading) { trip.lane().turn(heading).to().is_downtown() }
+}
 
 // A car is parked only in the last space that its driver came up to, which they saw empty and can
 // walk from, and its stay is as long as their errand.
@@ -85,6 +100,8 @@ fn Spot.look(self, price: Price) -> Look {
 
 pub fn Town.new() -> Town { Town { spots: List.filled(space_count, Spot {}) } }
 
+pub fn Town.searching(self) -> Int { @cars.count(Car.is_searching) }
+
 // ## Driving
 
 pub fn Town.admit(edit self, driver: Driver) -> ignorable CarId {
@@ -92,6 +109,7 @@ pub fn Town.admit(edit self, driver: Driver) -> ignorable CarId {
   claim @cars[result].trip.sightings.is_empty()
   claim @arrived == old @arrived + 1 and @departed == old @departed
   claim only_adds_cars(old @cars, @cars)
+  claim @searching() == old @searching() + Int(driver.has_errand())
 
   purpose: Purpose = if driver.errand is none { :through } else { :arriving }
   car = Car { driver, trip: Trip(driver.entrance, 0), stage: :driving(purpose) }
@@ -162,16 +180,23 @@ pub fn gardens_hide_prices(
   (seen is some(space) and not town.spots[space].is_garden) or with_one == with_other
 }
 
-pub fn Town.signal(edit self, id: CarId, heading: Heading) { @cars[id].trip.signal = heading }
+pub fn Town.signal(edit self, id: CarId, heading: Heading) {
+  proved require id < @cars.size
+    and if @cars[id].is_searching() { @cars[id].trip.lane().turn(heading).to().is_downtown() }
+
+  @cars[id].trip.signal = heading
+}
 
 pub fn Town.set_purpose(edit self, id: CarId, purpose: Purpose) {
   require id < @cars.size and @cars[id].is_driving()
+  proved require @cars[id].is_searching()
 
   @cars[id].stage = :driving(purpose)
 }
 
 pub fn Town.depart(edit self, id: CarId) {
   require id < @cars.size and @cars[id].is_driving()
+  proved require not @cars[id].is_searching()
 
   @cars[id].stage = :gone
   @departed += 1
