@@ -73,6 +73,26 @@ test "a painted price is still there after the town has run, hurried and skipped
   expect page.texts(css(".price:not(.automatic)")) == List.filled(35, Text("$5"))
 }
 
+test "a tap changes only its own block, and choosing, pointing and following change none" {
+  set_time_limit(5m)
+  page = open_town()
+  page.click("$5")
+  page.click("Paint all")
+  page.click("$1")
+  point_to(page, 108.0, 108.0)
+  page.click("Automatic")
+  page.type("Target", "60")
+  sweep(page, (324.0, 252.0), (324.0, 252.0))
+  page.click("Garden")
+  sweep(page, (293.0, 108.0), (355.0, 108.0))
+  page.click("Follow")
+  sweep(page, (180.0, 180.0), (180.0, 180.0))
+  sweep(page, (180.0, 180.0), (260.0, 180.0))
+  expect page.texts(css(".price")) == List.filled(35, Text("$5"))
+  expect page.count(css(".price.automatic")) == 1
+  expect page.texts(css(".tag:has(.automatic) .landmark")) == ["Market"]
+}
+
 test "a garden grows on a curb once its cars have left, and can be paved over" {
   set_time_limit(10m)
   page = open_town()

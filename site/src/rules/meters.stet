@@ -28,13 +28,15 @@ pub fn Meters.price(self, block: Block) -> Price { @blocks[block].price }
 pub fn Meters.paint(edit self, block: Block, price: Price) {
   claim @blocks[block] == Meter { price, is_automatic: false }
   claim every other in 0..block_count { other == block or @blocks[other] == (old @blocks)[other] }
+  claim @target == old @target
 
   @blocks[block] = Meter { price }
 }
 
 pub fn Meters.automate(edit self, block: Block) {
-  claim @blocks[block].is_automatic
-  claim every other in 0..block_count { @blocks[other].price == (old @blocks)[other].price }
+  claim @blocks[block] == Meter { price: old @price(block), is_automatic: true }
+  claim every other in 0..block_count { other == block or @blocks[other] == (old @blocks)[other] }
+  claim @target == old @target
 
   @blocks[block].is_automatic = true
 }

@@ -250,6 +250,7 @@ pub fn Town.pull_out(edit self, id: CarId, now: Tick) {
 pub fn Town.set_garden(edit self, space: Space, is_garden: Bool) {
   // No car is towed to make a garden.
   claim @cars == old @cars and @spots[space].is_garden == is_garden
+  claim every other, spot in @spots { other == space or spot == (old @spots)[other] }
 
   @spots[space].is_garden = is_garden
 }
