@@ -10,6 +10,8 @@ import ./streets { Lane, pitch }
 import ./tally { Census, Outcomes }
 import ./town { Car, CarId, Town, only_adds_cars }
 
+part unseen
+
 // Speeds are in decimeters a tick. Anyone who is looking for a space holds up the cars behind.
 const cruising_speed = 17
 const searching_speed = 14
@@ -213,6 +215,14 @@ fn Downtown.drive(edit self, id: CarId, now: Tick) {
     @plan_turn(id)
   }
 
+  @move_on(id, now)
+}
+
+fn Downtown.move_on(edit self, id: CarId, now: Tick) {
+  require id < @town.cars.size
+
+  claim is_counted((old @town.cars)[id], @town.cars[id], old @outcomes, @outcomes)
+
   leg = @town.cars[id].trip.leg()
   speed = next_speed(@town.cars[id], @road.room_ahead(@town.cars[id].trip, now))
   seen = @town.drive(id, speed, @meters)
@@ -235,7 +245,7 @@ fn Downtown.plan_turn(edit self, id: CarId) {
   if trip.signal is none {
     @reconsider_search(id)
     @town.signal(id, preferred_turn(@town.cars[id]).heading)
-  } else if trip.along == pitch and @rng.chance(restlessness) {
+  } else if trip.along == pitch {
     @dodge_jam(id)
   }
 }
@@ -250,6 +260,7 @@ fn preferred_turn(car: Car) -> Lane {
 
 // Without this, four full lanes around a block could wait for each other forever.
 fn Downtown.dodge_jam(edit self, id: CarId) {
+  if not @rng.chance(restlessness) { return }
   car = @town.cars[id]
   heading = car.trip.signal else return
   if not @road.is_full(car.trip.lane().turn(heading)) { return }
