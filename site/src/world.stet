@@ -1,6 +1,7 @@
 // The study as the page runs it: in real time, and from the middle of the day.
 import shading { Vec2 }
 import ./rules/clock
+import ./rules/downtown { keeps_gardens }
 import ./rules/meters
 import ./rules/study { Study }
 import ./rules/town { Car, CarId }
@@ -37,6 +38,7 @@ pub fn World.new(seed: Int) -> World {
 
 pub fn World.skip(edit self, ticks: Int) {
   claim meters.keeps_settings(old @study.yours.meters, @study.yours.meters)
+  claim keeps_gardens(old @study.yours.town, @study.yours.town)
 
   for _ in 0..ticks { @step() }
 }
@@ -44,6 +46,7 @@ pub fn World.skip(edit self, ticks: Int) {
 // The town runs at `rate` times its usual speed for these real seconds.
 pub fn World.advance(edit self, seconds: F64, rate: F64) {
   claim meters.keeps_settings(old @study.yours.meters, @study.yours.meters)
+  claim keeps_gardens(old @study.yours.town, @study.yours.town)
 
   @gardens.grow(@study.yours.town.spots, seconds)
   @unspent += seconds * rate * F64(clock.ticks_per_second)

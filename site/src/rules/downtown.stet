@@ -73,6 +73,7 @@ pub fn Downtown.step(edit self, now: Tick, arrivals: [Driver]) {
   }
 
   claim keeps_stays(old @town, @town, now)
+  claim keeps_gardens(old @town, @town)
   claim @errands == old @errands + arrivals.count(Driver.has_errand)
 
   if now % ticks_per_review == 0 { review_prices(edit @meters, @town) }
@@ -95,6 +96,13 @@ spec fn keeps_stays(before: Town, after: Town, now: Tick) -> Bool {
     }
 }
 
+// Only the user plants or paves.
+pub spec fn keeps_gardens(before: Town, after: Town) -> Bool {
+  every space in 0..streets.space_count {
+    after.spots[space].is_garden == before.spots[space].is_garden
+  }
+}
+
 spec fn may_rise(meters: Meters, town: Town, block: streets.Block) -> Bool {
   occupancy = town.occupancy(block)
   meters.blocks[block].is_automatic and occupancy.taken * 100 > meters.target * occupancy.spaces
@@ -115,12 +123,14 @@ fn review_prices(edit meters: Meters, town: Town) {
 fn Downtown.move_cars(edit self, now: Tick, arrivals: [Driver]) {
   claim @meters == old @meters
   claim keeps_stays(old @town, @town, now)
+  claim keeps_gardens(old @town, @town)
   claim @errands == old @errands + arrivals.count(Driver.has_errand)
 
   @road.survey(@town.cars)
   @let_in(arrivals)
   for id in 0..@town.cars.size {
     invariant keeps_stays(old @town, @town, now)
+    invariant keeps_gardens(old @town, @town)
 
     @move_car(id, now)
   }
@@ -136,12 +146,23 @@ fn Downtown.move_car(edit self, id: CarId, now: Tick) {
   claim if before.stage is :parked(stay) and now < stay.until { @town.cars[id] == before }
   claim if @town.cars[id].stage is :parked(stay) { stay.since == now or @town.cars[id] == before }
   claim is_counted(before, @town.cars[id], old @outcomes, @outcomes)
+  claim is_charged(before, @town.cars[id], @meters, old @town)
+  claim keeps_gardens(old @town, @town)
 
   match @town.cars[id].stage {
     :driving(_) => @drive(id, now)
     :parked(stay) if stay.until <= now => @try_to_pull_out(id, stay.space, now)
     :parked(_) | :gone => {}
   }
+}
+
+// A driver pays only as they park, and then at the posted price, for a space that stood empty.
+spec fn is_charged(before: Car, after: Car, meters: Meters, town: Town) -> Bool {
+  if before.is_parked() { return after.paid == before.paid }
+  space = after.space() else return after.paid == before.paid
+  errand = before.driver.errand else return false
+  town.spots[space].is_empty()
+    and after.paid == before.paid + errand.fee(meters.price(streets.block_of(space)))
 }
 
 // A search is counted as it ends, under the way that it really ended.
@@ -153,8 +174,12 @@ spec fn is_counted(before: Car, after: Car, was: Outcomes, now: Outcomes) -> Boo
     now.found_nothing - was.found_nothing,
     now.priced_out - was.priced_out,
   )
-  if after.is_parked() { return added == (1, 0, 0) }
+  if after.is_parked() {
+    return added == (1, 0, 0) and now.takings == was.takings + after.paid
+  }
+
   after.stage is :driving(:giving_up)
+    and now.takings == was.takings
     and ((added == (0, 1, 0) and before.trip.leg() >= errand.patience)
       or (added == (0, 0, 1) and choices.is_priced_out(errand, before.trip)))
 }

@@ -3,14 +3,21 @@
 // the time of day.
 import ./clock { Tick }
 import ./demand { Demand }
-import ./downtown { Downtown }
-import ./meters
+import ./downtown { Downtown, keeps_gardens }
+import ./meters { Meter }
 
 pub type Study {
   pub readonly now: Tick,
   pub yours: Downtown,
   pub readonly untouched: Downtown,
   demand: Demand,
+}
+  claim is_left_alone(@untouched)
+
+// Every block is free, and there are no gardens.
+spec fn is_left_alone(downtown: Downtown) -> Bool {
+  downtown.meters.blocks.all(meter => meter == Meter { price: 0, is_automatic: false })
+    and downtown.town.spots.all(spot => not spot.is_garden)
 }
 
 // The streets are empty at this time on the first day.
@@ -19,12 +26,21 @@ const dawn = 7 * clock.ticks_per_hour
 // Runs the first morning up to `start`. The two downtowns are alike until then, so one will do.
 pub fn Study.new(seed: Int, start: Tick = dawn) -> Study {
   var downtown = Downtown(), demand = Demand(seed)
-  for now in dawn..=start { downtown.step(now, demand.arrivals(now)) }
+  for now in dawn..start + 1 {
+    invariant is_left_alone(downtown)
+
+    downtown.step(now, demand.arrivals(now))
+  }
+
   Study { now: start, yours: downtown, untouched: downtown, demand }
 }
 
 pub fn Study.step(edit self) {
   claim meters.keeps_settings(old @yours.meters, @yours.meters)
+  claim keeps_gardens(old @yours.town, @yours.town)
+
+  // The same number of errands come to each.
+  claim @yours.errands - old @yours.errands == @untouched.errands - old @untouched.errands
 
   @now += 1
   arrivals = @demand.arrivals(@now)

@@ -1,10 +1,15 @@
 // Counts of what's happening in a town, and of what has happened.
-import ./town { Town }
+import ./town { Car, Town }
 
 // How many cars are doing each thing right now. `visiting` is those on their way in or out.
 pub data Census { circling: Int = 0, visiting: Int = 0, through: Int = 0, parked: Int = 0 }
 
 pub fn Census.of(town: Town) -> Census {
+  claim result.circling == town.cars.count(car => car.stage is :driving(:circling))
+  claim result.through == town.cars.count(car => car.stage is :driving(:through))
+  claim result.driving() == town.cars.count(Car.is_driving)
+  claim result.parked == town.cars.count(Car.is_parked)
+
   var census = Census {}
   for car in town.cars {
     match car.stage {
