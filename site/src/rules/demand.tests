@@ -33,3 +33,8 @@ test "no hour asks for more visitors than it has ticks" {
   visits = List.filled_by(streets.block_count, block => districts.use_of(block).visits_at(hour))
   expect visits.sum() < F64(clock.ticks_per_hour)
 }
+
+test "drivers give up after 22 to 40 blocks" {
+  limits = drivers_between(0, 24).filter_map(driver => driver.errand?.patience)
+  expect (limits.min(), limits.max()) == (22, 40)
+}

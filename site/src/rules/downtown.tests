@@ -429,3 +429,66 @@ test "a driver who can't pay for their door's block drives as usual until they'v
   expect story[first_sight].trip.leg() == 4
   expect story[..first_sight] == usual[..first_sight]
 }
+
+// ## Traffic
+
+// Sends a shopper to every entrance.
+fn rush(now: Tick) -> List<Driver> {
+  List.filled_by(28, k => Driver {
+    ..visitor(Errand { ..shopping, patience: 40 }, number: 100_000 + now * 28 + k),
+    entrance: streets.entrances[k],
+  })
+}
+
+test "newcomers wait outside while 700 cars are on the streets" {
+  set_time_limit(2m)
+  var downtown = all_gardens(), most = 0
+  for now in 0..600 {
+    downtown.step(now, if downtown.waiting.is_empty() or now % 10 == 0 { rush(now) } else { [] })
+    most = max(most, downtown.town.cars.count(Car.is_driving))
+  }
+
+  expect most == 700
+  expect downtown.waiting.size == 60
+}
+
+test "in heavy traffic no car runs a red light, closes up on the one ahead or misses a space" {
+  set_time_limit(2m)
+  var downtown = Downtown(), demand = Demand(each(1, 2)), crossings = 0, stops = 0
+  for now in 12 * ticks_per_hour..12 * ticks_per_hour + 600 {
+    before = copy downtown.town.cars
+    downtown.step(now, demand.arrivals(now) + if now % 100 == 0 { rush(now) } else { [] })
+    for id, was in before {
+      car = downtown.town.cars[id]
+      if not was.is_driving() or not car.is_driving() { continue }
+      if car.speed == 0 {
+        expect (car.trip.leg(), car.trip.along) == (was.trip.leg(), was.trip.along)
+        stops += 1
+        continue
+      }
+
+      (from, lane) = (was.trip.lane(), car.trip.lane())
+      if lane != from {
+        expect lane.heading == from.heading.right() or road.is_green(from.to(), from.heading, now)
+        crossings += 1
+      }
+
+      for other in before {
+        if not other.is_driving() or other.trip.lane() != lane { continue }
+        if lane != from or other.trip.along > was.trip.along {
+          expect other.trip.along - car.trip.along >= 74
+        }
+      }
+
+      if car.is_searching() and lane.block() is some(block) {
+        passed = List
+          .filled_by(7, slot => streets.space_at(block, lane.heading, slot))
+          .filter(space => car.trip.is_past(space))
+        expect car.trip.sightings.filter(seen => seen.leg == car.trip.leg()).map(seen => seen.space)
+          == passed
+      }
+    }
+  }
+
+  expect crossings > 1000 and stops > 1000
+}
