@@ -138,50 +138,14 @@ fn Downtown.move_cars(edit self, now: Tick, arrivals: [Driver]) {
 
 fn Downtown.move_car(edit self, id: CarId, now: Tick) {
   require id < @town.cars.size
-  spec before = (old @town.cars)[id]
 
-  claim @meters == old @meters and @errands == old @errands
-  claim @town.cars.size == (old @town.cars).size
-  claim every other, car in @town.cars { other == id or car == (old @town.cars)[other] }
-  claim if before.stage is :parked(stay) and now < stay.until { @town.cars[id] == before }
-  claim if @town.cars[id].stage is :parked(stay) { stay.since == now or @town.cars[id] == before }
-  claim is_counted(before, @town.cars[id], old @outcomes, @outcomes)
-  claim is_charged(before, @town.cars[id], @meters, old @town)
-  claim keeps_gardens(old @town, @town)
+  claim is_fair_move(old self, self, id, now)
 
   match @town.cars[id].stage {
     :driving(_) => @drive(id, now)
     :parked(stay) if stay.until <= now => @try_to_pull_out(id, stay.space, now)
     :parked(_) | :gone => {}
   }
-}
-
-// A driver pays only as they park, and then at the posted price, for a space that stood empty.
-spec fn is_charged(before: Car, after: Car, meters: Meters, town: Town) -> Bool {
-  if before.is_parked() { return after.paid == before.paid }
-  space = after.space() else return after.paid == before.paid
-  errand = before.driver.errand else return false
-  town.spots[space].is_empty()
-    and after.paid == before.paid + errand.fee(meters.price(streets.block_of(space)))
-}
-
-// A search is counted as it ends, under the way that it really ended.
-spec fn is_counted(before: Car, after: Car, was: Outcomes, now: Outcomes) -> Bool {
-  if not before.is_searching() or after.is_searching() { return now == was }
-  errand = before.driver.errand else return false
-  added = (
-    now.parked - was.parked,
-    now.found_nothing - was.found_nothing,
-    now.priced_out - was.priced_out,
-  )
-  if after.is_parked() {
-    return added == (1, 0, 0) and now.takings == was.takings + after.paid
-  }
-
-  after.stage is :driving(:giving_up)
-    and now.takings == was.takings
-    and ((added == (0, 1, 0) and before.trip.leg() >= errand.patience)
-      or (added == (0, 0, 1) and choices.is_priced_out(errand, before.trip)))
 }
 
 fn Downtown.let_in(edit self, arrivals: [Driver]) {
@@ -229,7 +193,7 @@ fn Downtown.try_to_pull_out(edit self, id: CarId, space: streets.Space, now: Tic
 fn Downtown.drive(edit self, id: CarId, now: Tick) {
   require id < @town.cars.size
 
-  claim is_counted((old @town.cars)[id], @town.cars[id], old @outcomes, @outcomes)
+  claim is_fair_move(old self, self, id, now)
 
   if @town.cars[id].trip.along >= turning_point {
     if not @town.cars[id].trip.lane().to().is_downtown() {
@@ -246,7 +210,7 @@ fn Downtown.drive(edit self, id: CarId, now: Tick) {
 fn Downtown.move_on(edit self, id: CarId, now: Tick) {
   require id < @town.cars.size
 
-  claim is_counted((old @town.cars)[id], @town.cars[id], old @outcomes, @outcomes)
+  claim is_fair_move(old self, self, id, now)
 
   leg = @town.cars[id].trip.leg()
   speed = next_speed(@town.cars[id], @road.room_ahead(@town.cars[id].trip, now))
@@ -264,6 +228,7 @@ fn next_speed(car: Car, room: Int) -> Size {
 fn Downtown.plan_turn(edit self, id: CarId) {
   require id < @town.cars.size
 
+  claim moves_only(old self, self, id)
   claim is_counted((old @town.cars)[id], @town.cars[id], old @outcomes, @outcomes)
 
   trip = @town.cars[id].trip
@@ -334,4 +299,65 @@ fn Downtown.reconsider_search(edit self, id: CarId) {
   } else if is_past_door {
     @town.set_purpose(id, :circling)
   }
+}
+
+// ## What one car's move may do
+
+spec fn is_fair_move(before: Downtown, after: Downtown, id: CarId, now: Tick) -> Bool {
+  opaque
+
+  require id < before.town.cars.size
+
+  if not moves_only(before, after, id) { return false }
+  (was, car) = (before.town.cars[id], after.town.cars[id])
+  (if was.stage is :parked(stay) and now < stay.until { car == was })
+    and (if car.stage is :parked(stay) { stay.since == now or car == was })
+    and is_noted(was, car, before.meters, before.town)
+    and is_charged(was, car, before.meters, before.town)
+    and is_counted(was, car, before.outcomes, after.outcomes)
+}
+
+spec fn moves_only(before: Downtown, after: Downtown, id: CarId) -> Bool {
+  after.meters == before.meters
+    and after.errands == before.errands
+    and keeps_gardens(before.town, after.town)
+    and after.town.cars.size == before.town.cars.size
+    and every other, car in after.town.cars { other == id or car == before.town.cars[other] }
+}
+
+// A driver who is on the road forgets nothing, and learns at most one space, as it really is.
+spec fn is_noted(before: Car, after: Car, meters: Meters, town: Town) -> Bool {
+  (known, now) = (before.trip.sightings, after.trip.sightings)
+  if now == known or (before.is_parked() and now.is_empty()) { return true }
+  seen = now.last() else return false
+  now == known + [seen]
+    and seen.look == town.spots[seen.space].look(meters.price(streets.block_of(seen.space)))
+}
+
+// A driver pays only as they park, and then at the posted price, for a space that stood empty.
+spec fn is_charged(before: Car, after: Car, meters: Meters, town: Town) -> Bool {
+  if before.is_parked() { return after.paid == before.paid }
+  space = after.space() else return after.paid == before.paid
+  errand = before.driver.errand else return false
+  town.spots[space].is_empty()
+    and after.paid == before.paid + errand.fee(meters.price(streets.block_of(space)))
+}
+
+// A search is counted as it ends, under the way that it really ended.
+spec fn is_counted(before: Car, after: Car, was: Outcomes, now: Outcomes) -> Bool {
+  if not before.is_searching() or after.is_searching() { return now == was }
+  errand = before.driver.errand else return false
+  added = (
+    now.parked - was.parked,
+    now.found_nothing - was.found_nothing,
+    now.priced_out - was.priced_out,
+  )
+  if after.is_parked() {
+    return added == (1, 0, 0) and now.takings == was.takings + after.paid
+  }
+
+  after.stage is :driving(:giving_up)
+    and now.takings == was.takings
+    and ((added == (0, 1, 0) and before.trip.leg() >= errand.patience)
+      or (added == (0, 0, 1) and choices.is_priced_out(errand, before.trip)))
 }

@@ -90,7 +90,7 @@ pub fn Car.is_searching(self) -> Bool { @stage is :driving(:arriving | :circling
 pub fn Spot.is_empty(self) -> Bool { @car is none and not @is_garden }
 
 // A space is a garden from the moment that it's marked, even while its last car is in it.
-fn Spot.look(self, price: Price) -> Look {
+pub fn Spot.look(self, price: Price) -> Look {
   claim (result is :garden) == @is_garden
   claim (result is :empty(_)) == (@car is none and not @is_garden)
   claim if @is_garden { result.price() is none } else { result.price() == price }
