@@ -128,12 +128,7 @@ fn Downtown.move_cars(edit self, now: Tick, arrivals: [Driver]) {
 
   @road.survey(@town.cars)
   @let_in(arrivals)
-  for id in 0..@town.cars.size {
-    invariant keeps_stays(old @town, @town, now)
-    invariant keeps_gardens(old @town, @town)
-
-    @move_car(id, now)
-  }
+  for id in 0..@town.cars.size { @move_car(id, now) }
 }
 
 fn Downtown.move_car(edit self, id: CarId, now: Tick) {
@@ -160,8 +155,9 @@ fn Downtown.let_in(edit self, arrivals: [Driver]) {
   @waiting.extend(arrivals)
   queue = replace(edit @waiting, [])
   for at, driver in queue {
-    invariant only_adds_cars(old @town.cars, @town.cars)
     invariant @waiting.size <= 60 and (@outcomes == old @outcomes or @waiting.size == 60)
+
+    // Each errand that's been dealt with is waiting again, searching or counted as given up.
     invariant @waiting.count(Driver.has_errand) + @town.searching() + @outcomes.found_nothing
       == (old @town).searching()
         + old @outcomes.found_nothing

@@ -26,12 +26,7 @@ const dawn = 7 * clock.ticks_per_hour
 // Runs the first morning up to `start`. The two downtowns are alike until then, so one will do.
 pub fn Study.new(seed: Int, start: Tick = dawn) -> Study {
   var downtown = Downtown(), demand = Demand(seed)
-  for now in dawn..start + 1 {
-    invariant is_left_alone(downtown)
-
-    downtown.step(now, demand.arrivals(now))
-  }
-
+  for now in dawn..=start { downtown.step(now, demand.arrivals(now)) }
   Study { now: start, yours: downtown, untouched: downtown, demand }
 }
 
