@@ -306,7 +306,8 @@ spec fn is_fair_move(before: Downtown, after: Downtown, id: CarId, now: Tick) ->
 
   if not moves_only(before, after, id) { return false }
   (was, car) = (before.town.cars[id], after.town.cars[id])
-  (if was.stage is :parked(stay) and now < stay.until { car == was })
+  car.driver == was.driver
+    and (if was.stage is :parked(stay) and now < stay.until { car == was })
     and (if car.stage is :parked(stay) { stay.since == now or car == was })
     and is_noted(was, car, before.meters, before.town)
     and is_charged(was, car, before.meters, before.town)
