@@ -36,6 +36,12 @@ test "the space at the door is always taken, and one beyond a driver's walk neve
   expect judge(Errand { ..shopping, tolerance: 719 }, trip, offer()) == :too_far
 }
 
+test "a space behind the door's block is a walk around that block, and not through it" {
+  behind = Sighting { ..offer(), space: streets.space_at(17, :west, 3) }
+  expect judge(shopping, trip_past(15, :taken(0)), behind) == :too_far
+  expect shopping.walk_from(behind.space) == 360 + 720 + 360
+}
+
 test "a driver who finds nothing goes once around the block" {
   var trip = trip_past(17, :taken(0)), turns = List<Heading>()
   for _ in 0..3 {
