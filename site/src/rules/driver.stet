@@ -27,5 +27,16 @@ pub fn Errand.fee(self, price: Price) -> Size {
 pub fn Errand.can_afford(self, price: Price) -> Bool { @fee(price) <= @budget }
 
 pub fn Errand.walk_from(self, space: Space) -> Int {
+  spec start = streets.point_of(space)
+  spec end = streets.point_of(@door)
+  spec street = streets.lane_of(@door)
+
+  // Nobody walks through a block: from any other street, they come by one end of the door's.
+  claim if streets.lane_of(space).middle() != street.middle() {
+    any corner in [street.from.point(), street.to().point()] {
+      result >= streets.distance(start, corner) + streets.distance(corner, end)
+    }
+  }
+
   streets.distance(streets.point_of(space), streets.point_of(@door))
 }
