@@ -71,12 +71,25 @@ fn count_across(page: BrowserTab, space: streets.Space, passes: fn(TestColor) ->
   List.filled_by(21, k => color_by(page, space, F64(k) * 0.5 - 2.0)).count(color => passes(color))
 }
 
+// Cars hide the threads under them, so this is the space nearest the middle of a curb that has no
+// car in the lane beside it.
+fn clear_of_traffic(cars: [Car], block: streets.Block, curb: streets.Heading) -> streets.Space {
+  in_lane =
+    cars.filter(car => car.is_driving() and car.trip.lane() == streets.lane_around(block, curb))
+  spaces = [3, 2, 4, 1, 5].map(slot => streets.space_at(block, curb, slot))
+  spaces.first_where(
+    space => in_lane.all(car => (car.trip.along - car.speed - streets.along_of(space)).abs() > 35)
+  ) else panic("the lane is full")
+}
+
 test "orange threads circle City Hall, and blue ones follow through traffic" {
   set_time_limit(10m)
   page = open_town()
   look(page)
+  world = World(1)
   for heading in streets.Heading.all {
-    expect count_across(page, streets.space_at(8, heading, 3), is_orange) >= 4
+    space = clear_of_traffic(world.study.yours.town.cars, 8, heading)
+    expect count_across(page, space, is_orange) >= 4
     expect count_across(page, streets.space_at(6, heading, 3), is_orange) == 0
   }
 
@@ -85,7 +98,6 @@ test "orange threads circle City Hall, and blue ones follow through traffic" {
 
   // Nothing but a thread can be 4.5 meters behind a car, since cars keep their distance.
   // Orange threads can hide it, so this looks only at the cars that are clear of those.
-  world = World(1)
   in_the_open = world.study.yours.town.cars.filter(car => {
     at = layout.meters(car.trip.lane().point(car.trip.along - 50))
     not world.trails.stitches.any(

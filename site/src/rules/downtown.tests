@@ -202,7 +202,8 @@ test "nobody goes all the way around a block in an empty town" {
     var downtown = Downtown()
     story = story_of(edit downtown, Driver { ..visitor(errand), entrance })
     expect downtown.outcomes.parked == 1
-    expect story.count(car => car.stage is :driving(:circling)) * searching_speed < 4 * pitch
+    circling = story.filter(car => car.stage is :driving(:circling))
+    expect circling.sum(car => car.speed) < 4 * pitch
   }
 }
 

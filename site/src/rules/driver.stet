@@ -38,5 +38,5 @@ pub fn Errand.walk_from(self, space: Space) -> Int {
     }
   }
 
-  streets.distance(streets.point_of(space), streets.point_of(@door))
+  streets.walk_between(space, @door)
 }

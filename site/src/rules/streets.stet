@@ -130,8 +130,19 @@ pub fn Lane.space_between(self, from: Along, to: Along) -> Space? {
   space_at(block, @heading, slot)
 }
 
-// People keep to the sidewalks, so a walk is measured along the grid.
+// This is measured along the grid. It may cut through a block, unless one end is a junction.
 pub fn distance(a: Point, b: Point) -> Int { (a.x - b.x).abs() + (a.y - b.y).abs() }
+
+// People keep to the streets, so a walk to another one begins by going to a corner.
+pub fn walk_between(from: Space, to: Space) -> Int {
+  (lane, start, end) = (lane_of(from), point_of(from), point_of(to))
+  if lane.middle() == lane_of(to).middle() { return distance(start, end) }
+  (behind, ahead) = (lane.from.point(), lane.to().point())
+  min(
+    distance(start, behind) + distance(behind, end),
+    distance(start, ahead) + distance(ahead, end),
+  )
+}
 
 // These lanes lead into downtown, one at each end of each street.
 pub const entrances: List<Lane> = all_entrances()

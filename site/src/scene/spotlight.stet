@@ -25,6 +25,7 @@ pub fn marks_for(car: Car, now: Int, lag: F32) -> List<Mark> {
   ]
   all.append(route(car.trip, pose, if car.is_driving() { color } else { white }))
   if car.driver.errand is some(errand) {
+    all.append(reach(errand))
     all.append(destination(errand))
     all.append(car.trip.sightings.map(seen => sighting(seen, errand)))
   }
@@ -63,23 +64,25 @@ fn route(trip: Trip, pose: Pose, color: Rgb) -> List<Mark> {
   )
 }
 
-// A walk is measured along the grid, so the places within one make a diamond.
-fn destination(errand: Errand) -> List<Mark> {
-  half_side = F32(errand.tolerance) / 10 * 0.7071
-  reach = Mark {
-    center: layout.beside(errand.door, 0),
-    half_size: vec2(half_side, half_side),
-    color: goal.with_alpha(0.025),
-    facing: vec2(0.7071, 0.7071),
+// A line runs along the sidewalk, beside each space that's within the driver's walk.
+fn reach(errand: Errand) -> List<Mark> {
+  var lines = List<Mark>()
+  for space in 0..streets.space_count {
+    if errand.walk_from(space) > errand.tolerance { continue }
+    lines.push(Mark {
+      center: layout.beside(space, layout.sidewalk_offset),
+      half_size: vec2(layout.space_length / 2, 0.4),
+      color: goal.with_alpha(0.6),
+      facing: forward(streets.lane_of(space).heading),
+    })
   }
 
+  lines
+}
+
+fn destination(errand: Errand) -> List<Mark> {
   door = layout.beside(errand.door, layout.sidewalk_offset + 3)
-  [
-    reach,
-    Mark { ..reach, color: goal.with_alpha(0.6), line: 0.5 },
-    marks.dot(door, 2.4, goal),
-    Mark { ..marks.dot(door, 4.2, goal), line: 0.6 },
-  ]
+  [marks.dot(door, 2.4, goal), Mark { ..marks.dot(door, 4.2, goal), line: 0.6 }]
 }
 
 // A later sighting of a space covers an earlier one.
