@@ -453,6 +453,27 @@ test "newcomers wait outside while 700 cars are on the streets" {
   expect downtown.waiting.size == 60
 }
 
+test "nobody parks in a space while its last car is stuck partway out of it" {
+  var downtown = Downtown()
+  space = streets.space_at(17, :east, 2)
+  leaver = come_up_to(edit downtown.town, space)
+  expect downtown.town.park(leaver, space, Meters(), 0)
+  next = come_up_to(edit downtown.town, space - 1)
+
+  // These queue at a light that's red until tick 1848, and leave 2 meters to pull out into.
+  for k in 0..4 {
+    id = downtown.town.admit(Driver { ..visitor(none), entrance: streets.lane_of(space) })
+    _ = downtown.town.drive(id, pitch - k * road.gap, Meters())
+    downtown.town.signal(id, :east)
+  }
+
+  for now in 1800..1848 { downtown.step(now, []) }
+  expect downtown.town.cars[leaver].trip.along == streets.along_of(space) + 20
+  expect downtown.town.cars[next].is_searching()
+  for now in 1848..1880 { downtown.step(now, []) }
+  expect downtown.town.cars[next].space() == space
+}
+
 test "in heavy traffic no car runs a red light, closes up on the one ahead or misses a space" {
   set_time_limit(2m)
   var downtown = Downtown(), demand = Demand(each(1, 2)), crossings = 0, stops = 0
