@@ -95,8 +95,8 @@ test "nobody is priced out of a town that's all gardens" {
   page.click("Paint all")
   page.click("Garden")
   page.click("Paint all")
-  expect figures_after_three_hours(page) == ["342", "0", "109", "0"]
-  expect page.texts(css(".headline strong")) == ["49%"]
+  expect figures_after_three_hours(page) == ["314", "0", "109", "0"]
+  expect page.texts(css(".headline strong")) == ["45%"]
 }
 
 test "nobody is priced out by a Market that's all gardens" {
@@ -107,7 +107,7 @@ test "nobody is priced out by a Market that's all gardens" {
   page.click("Garden")
   sweep(page, (293.0, 252.0), (355.0, 252.0))
   sweep(page, (324.0, 221.0), (324.0, 283.0))
-  expect figures_after_three_hours(page) == ["69", "200", "6", "0"]
+  expect figures_after_three_hours(page) == ["65", "201", "3", "0"]
 }
 
 test "automatic prices with no gardens price some drivers out" {
@@ -115,8 +115,8 @@ test "automatic prices with no gardens price some drivers out" {
   page = open_town()
   page.click("Automatic")
   page.click("Paint all")
-  expect figures_after_three_hours(page) == ["16", "174", "2", "81"]
-  expect page.texts(css(".figure")).last() == "$452"
+  expect figures_after_three_hours(page) == ["13", "165", "2", "86"]
+  expect page.texts(css(".figure")).last() == "$466"
 }
 
 test "the keys choose a tool, skip an hour and open the help" {

@@ -43,6 +43,9 @@ pub fn Road.survey(edit self, cars: [Car]) {
   @car_count = 0
   for car in cars {
     if car.is_driving() { @add(car.trip) }
+
+    // The cars behind also keep their distance from its space, so none can take that too soon.
+    if car.is_pulling_out() { @lanes[index_of(car.trip.lane())].push(car.trip.start) }
   }
 }
 

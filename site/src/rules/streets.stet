@@ -18,6 +18,9 @@ pub const stop_line = 110
 // A driver judges a space from this far before its middle, which leaves room to pull in.
 pub const glance = 60
 
+// A car that pulls out has left its space, and joined the lane, once it has gone this far.
+pub const merging = 50
+
 // This is how far along its lane the middle of a curb's first space is.
 const first_space = stop_line + (pitch - (spaces_per_curb - 1) * space_length) / 2
 

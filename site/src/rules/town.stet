@@ -87,6 +87,10 @@ pub fn Car.space(self) -> Space? {
 
 pub fn Car.is_searching(self) -> Bool { @stage is :driving(:arriving | :circling) }
 
+pub fn Car.is_pulling_out(self) -> Bool {
+  @stage is :driving(:leaving) and @trip.leg() == 0 and @trip.along < @trip.start + streets.merging
+}
+
 pub fn Spot.is_empty(self) -> Bool { @car is none and not @is_garden }
 
 // A space is a garden from the moment that it's marked, even while its last car is in it.

@@ -9,8 +9,6 @@ import ./layout { forward, lane_offset, parking_offset }
 // The first part of each lane crosses a junction. This is its length, in the rules' decimeters.
 const crossing = F32(2 * streets.stop_line)
 
-// A car that pulls out has joined the lane after this many decimeters.
-const merging: F32 = 50
 const ticks_to_pull_in: F32 = 12
 
 pub data Pose { at: Vec2, facing: Vec2 }
@@ -67,5 +65,5 @@ fn point_on(trip: Trip, along: F32) -> Vec2 {
 // Only a trip that began in a space starts partway along its first lane.
 fn offset(trip: Trip, along: F32) -> F32 {
   if trip.leg() > 0 or trip.start == 0 { return lane_offset }
-  mix(parking_offset, lane_offset, smoothstep(0, merging, along - F32(trip.start)))
+  mix(parking_offset, lane_offset, smoothstep(0, F32(streets.merging), along - F32(trip.start)))
 }
