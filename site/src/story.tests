@@ -1,3 +1,4 @@
+import ./rules/downtown { Downtown }
 import ./rules/helpers { shopping, visitor }
 import ./rules/meters { Meters }
 import ./rules/town { Town }
@@ -26,4 +27,24 @@ test "a visitor's story follows them from the road to a space, and home" {
     == "Parked 72 m from the door until 1:30 pm, and paid $2.25."
   town.pull_out(id, 12 * 1200 + 1800)
   expect Story.of(town.cars[id]).status == "Done, and going home."
+}
+
+test "a driver who goes home without parking gives the reason that the panel counts" {
+  has_gardens = each(true, false)
+  var downtown = Downtown()
+  for block in 0..streets.block_count { downtown.meters.paint(block, 800) }
+  for space in 0..streets.space_count { downtown.set_garden(space, has_gardens) }
+  downtown.step(0, [visitor(shopping)])
+  for now in 1..6000 {
+    if downtown.town.searching() > 0 { downtown.step(now, []) }
+  }
+
+  status = Story.of(downtown.town.cars[0]).status
+  if has_gardens {
+    expect downtown.outcomes.found_nothing == 1
+    expect status == "Gave up, and is going home."
+  } else {
+    expect downtown.outcomes.priced_out == 1
+    expect status == "Priced out, and going home."
+  }
 }
