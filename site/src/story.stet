@@ -38,6 +38,7 @@ fn status(car: Car, errand: Errand) -> Text {
       "Circling, after {driven}. Will give up at {errand.patience}."
     }
     :driving(:giving_up) => "Gave up, and is going home."
+    :driving(:priced_out) => "Priced out, and going home."
     :driving(:leaving) => "Done, and going home."
     :parked(stay) => {
       walk = words.distance(errand.walk_from(stay.space))

@@ -353,8 +353,9 @@ spec fn is_counted(before: Car, after: Car, was: Outcomes, now: Outcomes) -> Boo
     return added == (1, 0, 0) and now.takings == was.takings + after.paid
   }
 
-  after.stage is :driving(:giving_up)
-    and now.takings == was.takings
-    and ((added == (0, 1, 0) and before.trip.leg() >= errand.patience)
-      or (added == (0, 0, 1) and choices.is_priced_out(errand, before.trip)))
+  now.takings == was.takings and match after.stage {
+    :driving(:giving_up) => added == (0, 1, 0) and before.trip.leg() >= errand.patience
+    :driving(:priced_out) => added == (0, 0, 1) and choices.is_priced_out(errand, before.trip)
+    else => false
+  }
 }

@@ -15,7 +15,7 @@ pub fn Census.of(town: Town) -> Census {
     match car.stage {
       :driving(:circling) => census.circling += 1
       :driving(:through) => census.through += 1
-      :driving(:arriving | :leaving | :giving_up) => census.visiting += 1
+      :driving(:arriving | :leaving | :giving_up | :priced_out) => census.visiting += 1
       :parked(_) => census.parked += 1
       :gone => {}
     }

@@ -10,7 +10,7 @@ import ./trip { Look, Sighting, Trip }
 pub type CarId = Size
 
 // A driver is arriving until they've gone by their door, and is circling from then on.
-pub type Purpose = through | arriving | circling | leaving | giving_up
+pub type Purpose = through | arriving | circling | leaving | giving_up | priced_out
 
 pub data Stay { space: Space, since: Tick, until: Tick }
 

@@ -35,7 +35,7 @@ pub fn color_of(car: Car) -> Rgb? {
   match car.stage {
     :driving(:circling) => orange
     :driving(:through) => blue
-    :driving(:arriving | :leaving | :giving_up) => visiting
+    :driving(:arriving | :leaving | :giving_up | :priced_out) => visiting
     :parked(_) => paints[car.driver.number % paints.size] * 0.72
     :gone => none
   }
