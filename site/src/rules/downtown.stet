@@ -288,7 +288,7 @@ fn Downtown.reconsider_search(edit self, id: CarId) {
   is_past_door = car.stage is :driving(:circling) or choices.is_door_street(errand, car.trip.lane())
   if is_past_door and choices.is_priced_out(errand, car.trip) {
     @outcomes.priced_out += 1
-    @town.set_purpose(id, :giving_up)
+    @town.set_purpose(id, :priced_out)
   } else if choices.is_out_of_patience(errand, car.trip) {
     @outcomes.found_nothing += 1
     @town.set_purpose(id, :giving_up)

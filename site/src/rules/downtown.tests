@@ -79,7 +79,7 @@ test "a visitor who finds no space circles, and then gives up" {
 test "a visitor who can't afford any space leaves without paying" {
   var downtown = Downtown()
   for block in 0..streets.block_count { downtown.meters.paint(block, 225) }
-  expect stages(story_of(edit downtown, visitor(shopping))) == ["arriving", "giving_up", "gone"]
+  expect stages(story_of(edit downtown, visitor(shopping))) == ["arriving", "priced_out", "gone"]
   expect downtown.outcomes == Outcomes { priced_out: 1 }
 }
 
