@@ -137,6 +137,21 @@ test "a pinch zooms and paints nothing, and then a tap paints the block that it'
   expect page.texts(css(".tag:has(.price) .landmark")) == ["Market"]
 }
 
+test "a drag that runs off a zoomed map paints no block that's out of sight" {
+  set_time_limit(5m)
+  page = open_town()
+  page.click("Zoom in")
+  page.click("Zoom in")
+
+  // The map shows three blocks across. This goes from the middle one, and on over the panel.
+  (x, y) = pixel_of(page, 252.0, 180.0)
+  page.point_at(css("canvas"), x, y)
+  page.pointer_down()
+  page.point_at(css("canvas"), -320.0, y)
+  page.pointer_up()
+  expect page.count(css(".price")) == 2
+}
+
 test "a click on a car shows its driver's story, door and memory of spaces" {
   set_time_limit(10m)
   car = World(1).study.yours.town.cars.first_where(
