@@ -1,5 +1,6 @@
 // What the user can do to the map, and where on it they do it. Places are in meters.
-import shading { Vec2, vec2, white }
+import shading { Camera2d, Vec2, vec2, white }
+import ./camera
 import ./rules/downtown { Downtown }
 import ./rules/meters { Meter, Price }
 import ./rules/streets { Block, Heading, Space }
@@ -66,9 +67,10 @@ fn curb_under(block: Block, at: Vec2) -> Heading? {
   })
 }
 
-// A quick drag reports few places, so this paints all along the line between two of them.
-pub fn Brush.stroke(self, edit downtown: Downtown, from: Vec2, to: Vec2) {
-  spec line = places_between(from, to)
+// A quick drag reports few places, so this paints all along the line between two of them. A drag
+// can run off the map, and only what's `shown` is painted.
+pub fn Brush.stroke(self, edit downtown: Downtown, from: Vec2, to: Vec2, shown: Camera2d) {
+  spec line = places_between(from, to).filter(at => camera.is_in_sight(at, shown))
 
   claim @painted(
     old downtown,

@@ -1,12 +1,14 @@
 import shading { vec2 }
 
+const everywhere = Camera2d { top_left: vec2(-100, -100), size: vec2(800, 600) }
+
 fn priced_blocks(downtown: Downtown) -> List<Int> {
   List.filled_by(35, block => block).filter(block => downtown.meters.price(block) > 0)
 }
 
 test "a quick drag paints every block that it crosses, and nothing outside downtown" {
   var downtown = Downtown()
-  Brush.price(200).stroke(edit downtown, vec2(-60, 100), vec2(200, 110))
+  Brush.price(200).stroke(edit downtown, vec2(-60, 100), vec2(200, 110), everywhere)
   expect priced_blocks(downtown) == [7, 8, 9]
 }
 
@@ -20,9 +22,9 @@ fn gardens(downtown: Downtown) -> List<Int> {
 
 test "a drag along a street plants the curbs on its side, and paving takes them back" {
   var downtown = Downtown()
-  Brush.garden(true).stroke(edit downtown, vec2(20, 76), vec2(130, 76))
+  Brush.garden(true).stroke(edit downtown, vec2(20, 76), vec2(130, 76), everywhere)
   expect gardens(downtown) == List.filled_by(14, k => (7 + k / 7) * 28 + k % 7)
-  Brush.garden(false).stroke(edit downtown, vec2(30, 80), vec2(30, 80))
+  Brush.garden(false).stroke(edit downtown, vec2(30, 80), vec2(30, 80), everywhere)
   expect gardens(downtown) == List.filled_by(7, k => 8 * 28 + k)
 }
 
@@ -91,10 +93,30 @@ test "a stroke changes each block that it goes through, and none that it misses"
 ) {
   var downtown = Downtown()
   brush = each(Brush.price(500), Brush.automatic)
-  brush.stroke(edit downtown, vec2(F32(from.0), F32(from.1)), vec2(F32(to.0), F32(to.1)))
+  brush.stroke(
+    edit downtown,
+    vec2(F32(from.0), F32(from.1)),
+    vec2(F32(to.0), F32(to.1)),
+    everywhere,
+  )
   for block, meter in downtown.meters.blocks {
     // A stroke is tried at places under 8 meters apart, so it may miss a corner that it only clips.
     if crosses(from, to, block, -4) { expect meter != Meter {} }
     if not crosses(from, to, block, 0) { expect meter == Meter {} }
   }
+}
+
+test "a stroke changes no block that's out of sight" (
+  from: (East, South),
+  to: (East, South),
+  corner: (East, South),
+) {
+  var downtown = Downtown()
+  (left, top) = corner
+  shown = Camera2d { top_left: vec2(F32(left), F32(top)), size: vec2(200, 120) }
+  Brush.price(500)
+    .stroke(edit downtown, vec2(F32(from.0), F32(from.1)), vec2(F32(to.0), F32(to.1)), shown)
+  expect priced_blocks(downtown).all(
+    block => left - 72 <= block % 7 * 72 <= left + 200 and top - 72 <= block / 7 * 72 <= top + 120
+  )
 }

@@ -42,3 +42,8 @@ pub fn Camera.shown(self) -> Camera2d {
   top_left = @place_at(0.0, 0.0)
   Camera2d { top_left, size: @place_at(F64(@size.x), F64(@size.y)) - top_left }
 }
+
+pub fn is_in_sight(at: Vec2, shown: Camera2d) -> Bool {
+  local = at - shown.top_left
+  0 <= local.x <= shown.size.x and 0 <= local.y <= shown.size.y
+}

@@ -37,13 +37,15 @@ pub fn move(event: PointerEvent) {
     @camera.follow(motion)
   } else {
     from = @camera.place_at(motion.x - motion.dx, motion.y - motion.dy)
-    tools.drag(from, @camera.place_at(motion.x, motion.y))
+    tools.drag(from, @camera.place_at(motion.x, motion.y), @camera.shown())
   }
 }
 
 pub fn lift(event: PointerEvent) {
   is_tap = @pointers.lift(event)
-  if is_tap and not @is_panning { tools.tap(@camera.place_at(event.x, event.y)) }
+  if is_tap and not @is_panning {
+    tools.tap(@camera.place_at(event.x, event.y), @camera.shown())
+  }
 }
 
 pub fn cancel(event: PointerEvent) { @pointers.cancel(event) }

@@ -1,5 +1,5 @@
 // The world that the page is running, and each way that the user can change it.
-import shading { Vec2 }
+import shading { Camera2d, Vec2 }
 import ./brush { Brush }
 import ./report { Report }
 import ./rules/clock
@@ -43,8 +43,8 @@ pub fn set_pace(chosen: Pace) {
   refresh()
 }
 
-pub fn paint(brush: Brush, from: Vec2, to: Vec2) {
-  brush.stroke(edit @world.study.yours, from, to)
+pub fn paint(brush: Brush, from: Vec2, to: Vec2, shown: Camera2d) {
+  brush.stroke(edit @world.study.yours, from, to, shown)
   refresh()
 }
 

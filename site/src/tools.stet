@@ -1,5 +1,5 @@
 // Which tool is in the user's hand, and what it does to the map. Places are in meters.
-import shading { Vec2 }
+import shading { Camera2d, Vec2 }
 import ./brush { Brush }
 import ./rules/meters { Price }
 import ./scene/marks { Mark }
@@ -42,12 +42,12 @@ pub fn marks(pointer: Vec2?) -> List<Mark> {
   if loaded.outline(at) is some(outline) { [outline] } else { [] }
 }
 
-pub fn tap(at: Vec2) {
-  if @tool is :follow { session.follow_car_near(at) } else { drag(at, at) }
+pub fn tap(at: Vec2, shown: Camera2d) {
+  if @tool is :follow { session.follow_car_near(at) } else { drag(at, at, shown) }
 }
 
-pub fn drag(from: Vec2, to: Vec2) {
-  if loaded_brush() is some(loaded) { session.paint(loaded, from, to) }
+pub fn drag(from: Vec2, to: Vec2, shown: Camera2d) {
+  if loaded_brush() is some(loaded) { session.paint(loaded, from, to, shown) }
 }
 
 pub fn paint_everywhere() {
