@@ -79,7 +79,7 @@ pub fn Brush.stroke(self, edit downtown: Downtown, from: Vec2, to: Vec2, shown: 
     space => line.any(at => is_under(space, at)),
   )
 
-  places = places_between(from, to)
+  places = places_between(from, to).filter(at => camera.is_in_sight(at, shown))
   for k, place in places {
     invariant @painted(
       old downtown,
