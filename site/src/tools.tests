@@ -152,6 +152,17 @@ test "a drag that runs off a zoomed map paints no block that's out of sight" {
   expect page.count(css(".price")) == 2
 }
 
+test "a block that's zoomed away from a resting pointer is no longer pointed at" {
+  set_time_limit(5m)
+  page = open_town()
+  page.focus(css("canvas"))
+  point_to(page, 108.0, 108.0)
+  expect page.texts(css(".tag:has(.fullness) .landmark")) == ["City Hall"]
+  page.press("+")
+  expect page.count(css(".fullness")) == 1
+  expect page.count(css(".tag:has(.fullness) .landmark")) == 0
+}
+
 test "a click on a car shows its driver's story, door and memory of spaces" {
   set_time_limit(10m)
   car = World(1).study.yours.town.cars.first_where(
