@@ -163,6 +163,36 @@ test "a block that's zoomed away from a resting pointer is no longer pointed at"
   expect page.count(css(".tag:has(.fullness) .landmark")) == 0
 }
 
+type MapMove = zoom_in | zoom_out | wheel_out | resize
+
+test "however the map has moved, a click paints the block that's shown as pointed at" {
+  set_time_limit(10m)
+  page = open_town()
+  page.focus(css("canvas"))
+  for move in MapMove.all {
+    page.press("0")
+    page.press("+")
+    page.press("+")
+    page.point_at(css("canvas"), 101.0, 100.0)
+    page.point_at(css("canvas"), 100.0, 100.0)
+    match move {
+      :zoom_in => for _ in 0..3 { page.press("+") }
+      :zoom_out => page.press("0")
+      :wheel_out => for _ in 0..4 { page.scroll_by(css("canvas"), 0.0, 300.0) }
+      :resize => page.resize(900, 760)
+    }
+
+    wait(200ms)
+    page.pointer_down()
+    page.pointer_up()
+    expect page.count(css(".price")) == 1
+    expect page.count(css(".tag:has(.fullness) .price")) == 1
+
+    for button in ["Free", "Paint all", "$2"] { page.click(button) }
+    page.focus(css("canvas"))
+  }
+}
+
 test "a click on a car shows its driver's story, door and memory of spaces" {
   set_time_limit(10m)
   car = World(1).study.yours.town.cars.first_where(
