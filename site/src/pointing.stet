@@ -7,8 +7,9 @@ import ./tools
 
 pub var camera = Camera {}
 
-// This is the place that the pointer is over, in meters.
-pub var place: Vec2? = none
+// The pointer is at this pixel of the canvas, and over this place, in meters.
+var pixel: (F64, F64)? = none
+pub live place = if @pixel is some((x, y)) { some(@camera.place_at(x, y)) } else { none }
 
 var pointers = gestures.Pointers.new()
 
@@ -31,7 +32,7 @@ pub fn press(event: PointerEvent) {
 }
 
 pub fn move(event: PointerEvent) {
-  @place = @camera.place_at(event.x, event.y)
+  @pixel = (event.x, event.y)
   motion = @pointers.move(event) else return
   if @is_panning or tools.tool is :follow {
     @camera.follow(motion)
@@ -50,7 +51,7 @@ pub fn lift(event: PointerEvent) {
 
 pub fn cancel(event: PointerEvent) { @pointers.cancel(event) }
 
-pub fn leave() { @place = none }
+pub fn leave() { @pixel = none }
 
 pub fn turn_wheel(event: PointerEvent) {
   event.prevent_default()
