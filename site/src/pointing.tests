@@ -1,5 +1,5 @@
-import test_tabs { BrowserTab, css, wait }
-import ./tab { open_town }
+import test_tabs { BrowserTab, css }
+import ./tab { open_town, point_to, sweep }
 
 with test_tabs
 
@@ -18,4 +18,27 @@ test "the keys alone can show how full the Market is, and paint just that block"
   page.press("enter")
   expect page.texts(css(".price")) == ["$2"]
   expect page.texts(css(".tag:has(.price) .landmark")) == ["Market"]
+}
+
+// Returns the labels on the map, and the followed driver's card.
+fn readings(page: BrowserTab) -> List<Text> {
+  page.texts(css(".tag")) + page.texts(css(".automatic")) + page.texts(css(".driver"))
+}
+
+test "every tool does the same from the keyboard as from the mouse" {
+  set_time_limit(10m)
+  (by_mouse, by_keys) = (open_town(), open_town())
+
+  // Both point at the north curb of the block south of the Market.
+  point_to(by_mouse, 324.0, 294.0)
+  by_keys.press_in("Skip an hour", "tab")
+  press_all(by_keys, "right right right down down down down down shift+up shift+up")
+  for k, tool in tools.Tool.all {
+    before = readings(by_keys)
+    by_mouse.click(tool.label)
+    sweep(by_mouse, (324.0, 294.0), (324.0, 294.0))
+    press_all(by_keys, "{k + 1} space")
+    expect readings(by_keys) == readings(by_mouse)
+    expect readings(by_keys) != before
+  }
 }
