@@ -26,6 +26,14 @@ pub fn Camera.zoom_by(edit self, scale: F64) {
   @follow(Motion { x: F64(@size.x) / 2.0, y: F64(@size.y) / 2.0, scale })
 }
 
+pub fn Camera.center(self) -> Vec2 { @place_at(F64(@size.x) / 2.0, F64(@size.y) / 2.0) }
+
+// Brings a place as near to the middle of the canvas as the map's edges allow.
+pub fn Camera.center_on(edit self, at: Vec2) {
+  shift = (@center() - at) / @shown().size * @size
+  @follow(Motion { x: F64(@size.x) / 2.0, y: F64(@size.y) / 2.0, dx: F64(shift.x), dy: F64(shift.y) })
+}
+
 pub fn Camera.can_zoom_in(self) -> Bool { @zoom.scale < closest }
 
 pub fn Camera.can_zoom_out(self) -> Bool { @zoom.scale > 1.0 }

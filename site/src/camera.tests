@@ -11,3 +11,11 @@ test "zooming keeps the place that's under the pointer" {
   expect is_near(camera.place_at(248.0, 448.0), 100, 200)
   expect is_near(camera.shown().size, 138, 102)
 }
+
+test "centering brings any place downtown into sight, at any zoom" (x: u16, y: u16) {
+  var camera = Camera { size: each(vec2(1104, 816), vec2(390, 320), vec2(2000, 300)) }
+  camera.zoom_by(each(1.0, 2.5, 6.0))
+  at = vec2(F32(x % 504), F32(y % 360))
+  camera.center_on(at)
+  expect is_in_sight(at, camera.shown())
+}

@@ -43,7 +43,7 @@ task play {
     last_frame = now
     graphics.resize_to_display(canvas)
     pointing.resize(vec2(F32(max(canvas.client_width, 1)), F32(max(canvas.client_height, 1))))
-    town.draw(canvas, @shown, session.world, tools.marks(pointing.place))
+    town.draw(canvas, @shown, session.world, tools.marks(pointing.place) + pointing.cursor_marks())
   }
 }
 
@@ -61,6 +61,8 @@ pub view TownMap() {
       on.wheel={pointing.turn_wheel(event)}
       tabindex="0"
       on.keydown={pointing.press_key(event)}
+      on.keyup={if event.key == "Tab" { pointing.show_cursor() }}
+      on.blur={pointing.hide_cursor()}
       on.contextmenu={event.prevent_default()}
     ></canvas>
     if @has_gpu == true {

@@ -1,15 +1,30 @@
-// What the pointer, the wheel and the arrow keys do on the map. One finger or the main button uses
+// What the pointer, the wheel and the keys do on the map. One finger, the main button or Enter uses
 // the tool. Two fingers, another button or the wheel move the camera.
-import shading { Vec2 }
+import shading { Vec2, vec2, white }
 import extra/gestures
-import ./camera { Camera }
+import ./brush
+import ./camera { Camera, is_in_sight }
+import ./scene/layout
+import ./scene/marks { Mark }
 import ./tools
 
 pub var camera = Camera {}
 
-// The pointer is at this pixel of the canvas, and over this place, in meters.
+// The pointer is at this pixel of the canvas.
 var pixel: (F64, F64)? = none
-pub live place = if @pixel is some((x, y)) { some(@camera.place_at(x, y)) } else { none }
+
+// The keys have a cursor of their own. It keeps its place, in meters, while it's hidden.
+var cursor = layout.downtown_size / 2
+var shows_cursor = false
+
+// This is the place that's being pointed at, in meters.
+pub live place = if @shows_cursor {
+  some(@cursor)
+} else if @pixel is some((x, y)) {
+  some(@camera.place_at(x, y))
+} else {
+  none
+}
 
 var pointers = gestures.Pointers.new()
 
@@ -20,19 +35,21 @@ pub fn resize(size: Vec2) { @camera.size = size }
 
 pub fn zoom_by(scale: F64) { @camera.zoom_by(scale) }
 
-pub fn press_key(event: KeyEvent) {
-  motion = gestures.key(event, F64(@camera.size.x), F64(@camera.size.y)) else return
-  event.prevent_default()
-  @camera.follow(motion)
+// ## The pointer
+
+fn point(event: PointerEvent) {
+  @pixel = (event.x, event.y)
+  hide_cursor()
 }
 
 pub fn press(event: PointerEvent) {
+  point(event)
   @pointers.press(event)
   @is_panning = event.button != 0 or @pointers.count() > 1
 }
 
 pub fn move(event: PointerEvent) {
-  @pixel = (event.x, event.y)
+  point(event)
   motion = @pointers.move(event) else return
   if @is_panning or tools.tool is :follow {
     @camera.follow(motion)
@@ -54,6 +71,53 @@ pub fn cancel(event: PointerEvent) { @pointers.cancel(event) }
 pub fn leave() { @pixel = none }
 
 pub fn turn_wheel(event: PointerEvent) {
+  point(event)
   event.prevent_default()
   @camera.follow(gestures.wheel(event, always_zooms: true))
+}
+
+// ## The keys
+
+// A step goes from the middle of a block to a curb, and from there to the curb across the street. A
+// nudge is short enough to pick out one car.
+const step = layout.pitch / 3
+const nudge: F32 = 3
+
+table direction_of(key: Str) -> Vec2? {
+  "ArrowLeft"  => vec2(-1, 0)
+  "ArrowRight" => vec2(1, 0)
+  "ArrowUp"    => vec2(0, -1)
+  "ArrowDown"  => vec2(0, 1)
+  else         => none
+}
+
+pub fn press_key(event: KeyEvent) {
+  if event.ctrl or event.alt or event.meta { return }
+  if direction_of(event.key) is some(direction) {
+    show_cursor()
+    next = @cursor + direction * (if event.shift { nudge } else { step })
+    if brush.block_under(next) is not none { @cursor = next }
+  } else if event.key is "Enter" | " " {
+    // Nothing is painted at a cursor that the user hasn't seen.
+    if @shows_cursor { tools.tap(@cursor, @camera.shown()) } else { show_cursor() }
+  } else {
+    motion = gestures.key(event, F64(@camera.size.x), F64(@camera.size.y)) else return
+    @camera.follow(motion)
+  }
+
+  event.prevent_default()
+  if @shows_cursor { @camera.center_on(@cursor) }
+}
+
+// If the map has been moved away from the cursor, that starts again in the middle.
+pub fn show_cursor() {
+  if not is_in_sight(@cursor, @camera.shown()) { @cursor = @camera.center() }
+  @shows_cursor = true
+}
+
+pub fn hide_cursor() { @shows_cursor = false }
+
+pub fn cursor_marks() -> List<Mark> {
+  if not @shows_cursor { return [] }
+  [Mark { ..marks.dot(@cursor, 4, white), line: 1 }, marks.dot(@cursor, 0.8, white)]
 }

@@ -1,5 +1,5 @@
 import test_tabs { BrowserTab, css }
-import ./tab { open_town, point_to, sweep }
+import ./tab { brightness, color_of, look, open_town, point_to, sweep }
 
 with test_tabs
 
@@ -41,4 +41,24 @@ test "every tool does the same from the keyboard as from the mouse" {
     expect readings(by_keys) == readings(by_mouse)
     expect readings(by_keys) != before
   }
+}
+
+test "the cursor stays downtown and in sight, and paints nothing while it's hidden" {
+  set_time_limit(5m)
+  page = open_town()
+  page.focus(css("canvas"))
+  press_all(page, "enter + + + + + +")
+  expect page.count(css(".price")) == 0
+  for _ in 0..12 { press_all(page, "left up") }
+
+  // It's still in the corner after a trip to the prices.
+  page.press_in("$5", "enter")
+  expect page.count(css(".fullness")) == 0
+  page.press_in("Skip an hour", "tab")
+  page.press("enter")
+  expect page.count(css(".price")) == 1 and page.texts(css(".tag"))[0].starts_with("$5")
+
+  page.press("0")
+  look(page)
+  expect brightness(color_of(page, 16.0, 12.0)) > 220
 }

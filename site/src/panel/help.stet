@@ -26,6 +26,9 @@ pub view Help() {
     </ul>
     <h3>"Getting around"</h3>
     <p>"Scroll or pinch to zoom. Drag with two fingers or the right button to move the map."</p>
+    <p>
+      "With a keyboard, Tab to the map. The arrows point, in small steps with Shift. Enter uses the tool, and + and − zoom."
+    </p>
     <div class="keys"><shortcuts.Sheet commands={commands.all}/></div>
   </dialog.Dialog>
 }
