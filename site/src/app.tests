@@ -146,3 +146,11 @@ test "the page fits a phone, with the map and every tool in sight" {
 
   expect page.bounding_box(css("canvas")).width == 390.0
 }
+
+// A finger on the map paints and doesn't scroll, so the map mustn't fill the screen.
+test "a phone on its side has the tools in sight under the map" {
+  set_time_limit(5m)
+  page = open_town()
+  page.resize(740, 360)
+  expect page.bounding_box("Price").y < 330.0
+}
