@@ -154,3 +154,19 @@ test "a phone on its side has the tools in sight under the map" {
   page.resize(740, 360)
   expect page.bounding_box("Price").y < 330.0
 }
+
+test "the whole map and every tool are on the first screen, whatever its size" {
+  set_time_limit(10m)
+  page = open_town()
+  for width in [320, 360, 390, 568, 667, 760, 761, 844, 1400] {
+    for height in [320, 430, 1000] {
+      page.resize(width, height)
+      expect not page.overflows_horizontally(css("html"))
+      for box in page.bounding_boxes(css("canvas, .toolbar button")) {
+        expect box.x + box.width <= F64(width) and box.y + box.height <= F64(height)
+      }
+
+      expect page.bounding_box(css("canvas")).height >= 150.0
+    }
+  }
+}
