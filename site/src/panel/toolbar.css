@@ -13,3 +13,7 @@
   .swatches { gap: 0.25rem; }
   .swatches button { width: 2.3rem; font-size: 0.9rem; }
 }
+
+@media (max-width: 380px) {
+  .segmented :global(svg) { display: none; }
+}
