@@ -31,7 +31,12 @@ pub fn Camera.center(self) -> Vec2 { @place_at(F64(@size.x) / 2.0, F64(@size.y) 
 // Brings a place as near to the middle of the canvas as the map's edges allow.
 pub fn Camera.center_on(edit self, at: Vec2) {
   shift = (@center() - at) / @shown().size * @size
-  @follow(Motion { x: F64(@size.x) / 2.0, y: F64(@size.y) / 2.0, dx: F64(shift.x), dy: F64(shift.y) })
+  @follow(Motion {
+    x: F64(@size.x) / 2.0,
+    y: F64(@size.y) / 2.0,
+    dx: F64(shift.x),
+    dy: F64(shift.y),
+  })
 }
 
 pub fn Camera.can_zoom_in(self) -> Bool { @zoom.scale < closest }
