@@ -37,6 +37,7 @@ pub fn World.new(seed: Int) -> World {
 }
 
 pub fn World.skip(edit self, ticks: Int) {
+  claim @study.now == old @study.now + max(ticks, 0)
   claim meters.keeps_settings(old @study.yours.meters, @study.yours.meters)
   claim keeps_gardens(old @study.yours.town, @study.yours.town)
 

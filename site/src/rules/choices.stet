@@ -25,6 +25,14 @@ pub fn judge(errand: Errand, trip: Trip, seen: Sighting) -> Verdict {
       and errand.walk_from(seen.space) <= errand.tolerance
   }
 
+  // A space that would do is passed up only in the hope of a closer one.
+  claim match result {
+    :unavailable => seen.look is not :empty(_)
+    :too_far => errand.walk_from(seen.space) > errand.tolerance
+    :too_dear => seen.look is :empty(price) and price * errand.minutes > errand.budget * 60
+    :hoping_for_closer | :good_enough => true
+  }
+
   :empty(price) = seen.look else return :unavailable
   walk = errand.walk_from(seen.space)
   if walk > errand.tolerance { return :too_far }

@@ -75,6 +75,7 @@ pub fn Downtown.step(edit self, now: Tick, arrivals: [Driver]) {
   claim keeps_stays(old @town, @town, now)
   claim keeps_gardens(old @town, @town)
   claim @errands == old @errands + arrivals.count(Driver.has_errand)
+  claim keeps_totals(old @outcomes, @outcomes)
 
   if now % ticks_per_review == 0 { review_prices(edit @meters, @town) }
   @move_cars(now, arrivals)
@@ -94,6 +95,16 @@ spec fn keeps_stays(before: Town, after: Town, now: Tick) -> Bool {
         id < before.cars.size and before.cars[id] == car
       }
     }
+}
+
+// No total ever goes down, and the meters take nothing unless someone parks.
+spec fn keeps_totals(before: Outcomes, after: Outcomes) -> Bool {
+  after.parked >= before.parked
+    and after.found_nothing >= before.found_nothing
+    and after.priced_out >= before.priced_out
+    and after.walked >= before.walked
+    and after.takings >= before.takings
+    and (after.parked > before.parked or after.takings == before.takings)
 }
 
 // Only the user plants or paves.
@@ -125,16 +136,22 @@ fn Downtown.move_cars(edit self, now: Tick, arrivals: [Driver]) {
   claim keeps_stays(old @town, @town, now)
   claim keeps_gardens(old @town, @town)
   claim @errands == old @errands + arrivals.count(Driver.has_errand)
+  claim keeps_totals(old @outcomes, @outcomes)
 
   @road.survey(@town.cars)
   @let_in(arrivals)
-  for id in 0..@town.cars.size { @move_car(id, now) }
+  for id in 0..@town.cars.size {
+    invariant keeps_totals(old @outcomes, @outcomes)
+
+    @move_car(id, now)
+  }
 }
 
 fn Downtown.move_car(edit self, id: CarId, now: Tick) {
   require id < @town.cars.size
 
   claim is_fair_move(old self, self, id, now)
+  claim keeps_totals(old @outcomes, @outcomes)
 
   match @town.cars[id].stage {
     :driving(_) => @drive(id, now)
@@ -225,6 +242,8 @@ fn Downtown.plan_turn(edit self, id: CarId) {
   require id < @town.cars.size
 
   claim moves_only(old self, self, id)
+  claim identical(@town.cars[id].driver, (old @town.cars)[id].driver)
+  claim if @town.cars[id].is_searching() { identical(@outcomes, old @outcomes) }
   claim is_counted((old @town.cars)[id], @town.cars[id], old @outcomes, @outcomes)
 
   trip = @town.cars[id].trip
@@ -349,13 +368,22 @@ spec fn is_counted(before: Car, after: Car, was: Outcomes, now: Outcomes) -> Boo
     now.found_nothing - was.found_nothing,
     now.priced_out - was.priced_out,
   )
-  if after.is_parked() {
-    return added == (1, 0, 0) and now.takings == was.takings + after.paid
+  if after.space() is some(space) {
+    return added == (1, 0, 0)
+      and now.takings == was.takings + after.paid
+      and now.walked == was.walked + walk(errand, space)
   }
 
-  now.takings == was.takings and match after.stage {
+  now.takings == was.takings and now.walked == was.walked and match after.stage {
     :driving(:giving_up) => added == (0, 1, 0) and before.trip.leg() >= errand.patience
     :driving(:priced_out) => added == (0, 0, 1) and choices.is_priced_out(errand, before.trip)
     else => false
   }
+}
+
+// The proofs of a move needn't know how a walk is measured, and are too slow if they look.
+spec fn walk(errand: Errand, space: streets.Space) -> Int {
+  opaque
+
+  errand.walk_from(space)
 }

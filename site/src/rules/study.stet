@@ -31,6 +31,7 @@ pub fn Study.new(seed: Int, start: Tick = dawn) -> Study {
 }
 
 pub fn Study.step(edit self) {
+  claim @now == old @now + 1
   claim meters.keeps_settings(old @yours.meters, @yours.meters)
   claim keeps_gardens(old @yours.town, @yours.town)
 
