@@ -287,6 +287,52 @@ test "the price on blocks that were always gardens changes no driver's route or 
   expect outcomes == free_outcomes
 }
 
+// ## Going back for a space
+
+// This driver is bound for the middle of the Market's north curb, with $1 for an hour.
+const market_errand = Errand { ..thrifty, door: streets.space_at(25, :east, 3), tolerance: 1800 }
+const around_market: [streets.Block; 5] = [18, 24, 25, 26, 32]
+
+fn dear_market() -> Downtown {
+  var downtown = Downtown()
+  for block in around_market { downtown.meters.paint(block, 300) }
+  downtown
+}
+
+test "a driver who passed a free space on the way to a dear Market goes back, and parks for nothing" {
+  set_time_limit(2m)
+  var went_back = 0
+  for entrance in streets.entrances {
+    for number in 0..4 {
+      var downtown = dear_market()
+      story = story_of(edit downtown, Driver { ..visitor(market_errand, number: number), entrance })
+
+      // This is the end of the first block at which the prices could send them home.
+      first_put_off = story.first_where(
+        car => car.trip.signal is not none
+          and car.trip.route.any(lane => choices.is_door_street(market_errand, lane))
+          and car.trip.sightings.size >= 14
+          and car.trip.sightings.reversed()[..14].all(seen => seen.look == :empty(300))
+      ) else panic("everyone finds the prices too high")
+
+      passed_one = first_put_off.trip.sightings.any(
+        seen => seen.look == :empty(0) and market_errand.walk_from(seen.space) <= 1800
+      )
+
+      if passed_one {
+        expect downtown.outcomes == Outcomes { parked: 1, walked: downtown.outcomes.walked }
+        expect downtown.outcomes.walked <= 1800
+        went_back += 1
+      } else {
+        expect first_put_off.stage == :driving(:priced_out)
+        expect downtown.outcomes == Outcomes { priced_out: 1 }
+      }
+    }
+  }
+
+  expect 56 < went_back < 112
+}
+
 // ## How errands end
 
 // These all reach the same entrance at once. Every second one has the errand.
