@@ -2,7 +2,7 @@
 // never the town, so nobody can act on a space that they haven't passed.
 import ./driver { Driver, Errand }
 import ./meters { Price }
-import ./streets { Lane, Point, pitch }
+import ./streets { Lane, Point, Space, pitch }
 import ./trip { Sighting, Trip }
 
 // Drivers judge their chances by this many of the latest spaces, which is two curbs.
@@ -63,6 +63,23 @@ fn chance_of_closer(errand: Errand, trip: Trip, walk: Int, price: Price) -> F64 
 fn share_usable(errand: Errand, trip: Trip) -> F64 {
   usable = recent(trip).count(seen => seen.look is :empty(price) and errand.can_afford(price))
   F64(usable + 1) / F64(recent(trip).size + 4)
+}
+
+// ## Knowing of a space
+
+// The last time that the driver passed this space, it was empty, within their budget and within
+// their walk.
+spec fn knows_of(errand: Errand, sightings: [Sighting], space: Space) -> Bool {
+  sightings.last_where(seen => seen.space == space) is some(latest)
+    and latest.look is :empty(price)
+    and price * errand.minutes <= errand.budget * 60
+    and errand.walk_from(space) <= errand.tolerance
+}
+
+pub spec fn knows_of_a_space(errand: Errand, sightings: [Sighting]) -> Bool {
+  opaque
+
+  any space in 0..streets.space_count { knows_of(errand, sightings, space) }
 }
 
 // ## Giving up

@@ -1,5 +1,6 @@
 // Every car and every space. Other modules decide what the drivers do, but can only do it through
 // these methods, so the rules here hold whatever they decide.
+import ./choices { knows_of_a_space }
 import ./clock { Tick }
 import ./driver { Driver }
 import ./meters { Meters, Occupancy, Price }
@@ -48,6 +49,10 @@ pub type Town {
   claim every car in @cars {
     if car.is_searching() { car.driver.has_errand() and stays_downtown(car.trip) }
   }
+  // Nobody is priced out while they know of a space.
+  claim every car in @cars {
+    if car.stage is :driving(:priced_out) { knows_of_no_space(car) }
+  }
   // A search that has ended never starts again.
   claim every method except [admit] {
     @cars.size == (old @cars).size and every id, car in @cars {
@@ -58,6 +63,10 @@ pub type Town {
 spec fn stays_downtown(trip: Trip) -> Bool {
   trip.lane().to().is_downtown()
     and if trip.signal is some(heading) { trip.lane().turn(heading).to().is_downtown() }
+}
+
+spec fn knows_of_no_space(car: Car) -> Bool {
+  car.driver.errand is some(errand) and not knows_of_a_space(errand, car.trip.sightings)
 }
 
 // A car is parked only in the last space that its driver came up to, which they saw empty and can
@@ -194,6 +203,7 @@ pub fn Town.signal(edit self, id: CarId, heading: Heading) {
 pub fn Town.set_purpose(edit self, id: CarId, purpose: Purpose) {
   require id < @cars.size and @cars[id].is_driving()
   proved require @cars[id].is_searching()
+  proved require if purpose is :priced_out { knows_of_no_space(@cars[id]) }
 
   @cars[id].stage = :driving(purpose)
 }
