@@ -115,8 +115,8 @@ test "automatic prices with no gardens price some drivers out" {
   page = open_town()
   page.click("Automatic")
   page.click("Paint all")
-  expect figures_after_three_hours(page) == ["13", "165", "2", "86"]
-  expect page.texts(css(".figure")).last() == "$466"
+  expect figures_after_three_hours(page) == ["23", "202", "4", "42"]
+  expect page.texts(css(".figure")).last() == "$469"
 }
 
 test "the keys choose a tool, skip an hour and open the help" {

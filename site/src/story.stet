@@ -35,7 +35,13 @@ fn status(car: Car, errand: Errand) -> Text {
     :driving(:through | :arriving) => "On the way."
     :driving(:circling) => {
       driven = car.trip.leg().with_noun("block", "blocks")
-      "Circling, after {driven}. Will give up at {errand.patience}."
+      doing = if choices.is_going_back(errand, car.trip) {
+        "Going back for a space"
+      } else {
+        "Circling"
+      }
+
+      "{doing}, after {driven}. Will give up at {errand.patience}."
     }
     :driving(:giving_up) => "Gave up, and is going home."
     :driving(:priced_out) => "Priced out, and going home."

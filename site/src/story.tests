@@ -1,4 +1,5 @@
 import ./rules/downtown { Downtown }
+import ./rules/driver { Errand }
 import ./rules/helpers { shopping, visitor }
 import ./rules/meters { Meters }
 import ./rules/town { Town }
@@ -27,6 +28,29 @@ test "a visitor's story follows them from the road to a space, and home" {
     == "Parked 72 m from the door until 1:30 pm, and paid $2.25."
   town.pull_out(id, 12 * 1200 + 1800)
   expect Story.of(town.cars[id]).status == "Done, and going home."
+}
+
+test "a driver's card says that they're going back for a space, until the prices stop putting them off" {
+  var downtown = Downtown()
+  for block in [16, 17] { downtown.meters.paint(block, 800) }
+  downtown.step(0, [visitor(Errand { ..shopping, tolerance: 1800 })])
+  var statuses: List<Text> = []
+  for now in 1..1200 {
+    downtown.step(now, [])
+    status = Story.of(downtown.town.cars[0]).status
+    if statuses.last() != status { statuses.push(status) }
+  }
+
+  // The way back is along three more dear curbs, and then a free one.
+  expect statuses[..7] == [
+    "On the way.",
+    "Going back for a space, after 4 blocks. Will give up at 30.",
+    "Going back for a space, after 5 blocks. Will give up at 30.",
+    "Going back for a space, after 6 blocks. Will give up at 30.",
+    "Going back for a space, after 7 blocks. Will give up at 30.",
+    "Going back for a space, after 8 blocks. Will give up at 30.",
+    "Circling, after 8 blocks. Will give up at 30.",
+  ]
 }
 
 test "a driver who goes home without parking gives the reason that the panel counts" {

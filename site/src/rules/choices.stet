@@ -82,13 +82,53 @@ pub spec fn knows_of_a_space(errand: Errand, sightings: [Sighting]) -> Bool {
   any space in 0..streets.space_count { knows_of(errand, sightings, space) }
 }
 
+fn known_spaces(errand: Errand, trip: Trip) -> Set<Space> {
+  claim every space in 0..streets.space_count {
+    result.has(space) == knows_of(errand, trip.sightings, space)
+  }
+
+  claim (result.size > 0) == knows_of_a_space(errand, trip.sightings)
+
+  var known = Set<Space>()
+  for at, seen in trip.sightings {
+    invariant every space in 0..streets.space_count {
+      known.has(space) == knows_of(errand, trip.sightings[..at], space)
+    }
+
+    if seen.look is :empty(price)
+        and errand.can_afford(price)
+        and errand.walk_from(seen.space) <= errand.tolerance {
+      known.add(seen.space)
+    } else {
+      _ = known.swap_remove(seen.space)
+    }
+  }
+
+  prove if known.keys().first() is some(space) { knows_of(errand, trip.sightings, space) }
+  known
+}
+
+// A circling driver who is put off by the prices goes back for a space, if they know of one.
+pub fn is_going_back(errand: Errand, trip: Trip) -> Bool {
+  claim result == (finds_prices_too_high(errand, trip) and knows_of_a_space(errand, trip.sightings))
+
+  finds_prices_too_high(errand, trip) and known_spaces(errand, trip).size > 0
+}
+
 // ## Giving up
 
 pub fn is_out_of_patience(errand: Errand, trip: Trip) -> Bool { trip.leg() >= errand.patience }
 
+pub fn is_priced_out(errand: Errand, trip: Trip) -> Bool {
+  claim result
+    == (finds_prices_too_high(errand, trip) and not knows_of_a_space(errand, trip.sightings))
+
+  finds_prices_too_high(errand, trip) and known_spaces(errand, trip).size == 0
+}
+
 // Two curbs in a row that cost too much tell a driver that this part of town isn't for them.
 // Gardens neither count toward those nor start the count again.
-pub fn is_priced_out(errand: Errand, trip: Trip) -> Bool {
+pub fn finds_prices_too_high(errand: Errand, trip: Trip) -> Bool {
   spec prices = trip.sightings.filter_map(seen => seen.look.price())
 
   claim result
@@ -124,6 +164,12 @@ pub fn turn_toward_door(driver: Driver, errand: Errand, trip: Trip) -> Lane {
 
 pub fn turn_toward_exit(driver: Driver, trip: Trip) -> Lane {
   best_turn(trip, driver.exit, lane => detour(driver, trip, lane, driver.exit.middle()))
+}
+
+// A driver who is going back takes a shortest way to the nearest curb where they know of a space.
+pub fn turn_back(errand: Errand, trip: Trip) -> Lane {
+  curbs = known_spaces(errand, trip).keys().map(streets.lane_of)
+  best_turn(trip, none, lane => lane.blocks_to_nearest(curbs))
 }
 
 // A circling driver stays by the door's block and likes right turns, which go around the block.

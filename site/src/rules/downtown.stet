@@ -225,6 +225,10 @@ fn Downtown.move_on(edit self, id: CarId, now: Tick) {
 
   claim is_fair_move(old self, self, id, now)
 
+  // Between one turn and the next, a search can only end in a space.
+  claim @town.cars[id].stage == (old @town.cars)[id].stage
+    or ((old @town.cars)[id].is_searching() and @town.cars[id].is_parked())
+
   leg = @town.cars[id].trip.leg()
   speed = next_speed(@town.cars[id], @road.room_ahead(@town.cars[id].trip, now))
   seen = @town.drive(id, speed, @meters)
@@ -258,6 +262,8 @@ fn Downtown.plan_turn(edit self, id: CarId) {
 fn preferred_turn(car: Car) -> Lane {
   match (car.stage, car.driver.errand) {
     (:driving(:arriving), some(errand)) => choices.turn_toward_door(car.driver, errand, car.trip)
+    (:driving(:circling), some(errand)) if choices.is_going_back(errand, car.trip) =>
+      choices.turn_back(errand, car.trip)
     (:driving(:circling), some(errand)) => choices.turn_to_circle(errand, car.trip)
     else => choices.turn_toward_exit(car.driver, car.trip)
   }
@@ -376,7 +382,8 @@ spec fn is_counted(before: Car, after: Car, was: Outcomes, now: Outcomes) -> Boo
 
   now.takings == was.takings and now.walked == was.walked and match after.stage {
     :driving(:giving_up) => added == (0, 1, 0) and before.trip.leg() >= errand.patience
-    :driving(:priced_out) => added == (0, 0, 1) and choices.is_priced_out(errand, before.trip)
+    :driving(:priced_out) =>
+      added == (0, 0, 1) and choices.finds_prices_too_high(errand, before.trip)
     else => false
   }
 }

@@ -69,6 +69,20 @@ pub fn Lane.onward(self) -> [Lane; 3] {
   [@turn(@heading.right()), @turn(@heading), @turn(@heading.left())]
 }
 
+// Returns how many more blocks a car in this lane has to drive to be in one of these, if it stays
+// downtown. That can be well over the distance between them, as when a curb is just behind it.
+pub fn Lane.blocks_to_nearest(self, goals: [Lane]) -> Int {
+  var reached = Set.of([self]), queue = Deque<(Lane, Int)>()
+  queue.push_back((self, 0))
+  loop {
+    (lane, blocks) = queue.pop_front() else panic("every curb can be reached")
+    if goals.has(lane) { return blocks }
+    for next in lane.onward() {
+      if next.to().is_downtown() and reached.add(next) { queue.push_back((next, blocks + 1)) }
+    }
+  }
+}
+
 // Returns the point on the street's center line that's level with this place in the lane.
 pub fn Lane.point(self, along: Int) -> Point {
   (start, distance) = (@from.point(), along - stop_line)

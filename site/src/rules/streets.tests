@@ -32,6 +32,18 @@ test "every entrance leads from outside into downtown" {
   expect entrances.all(lane => not lane.from.is_downtown() and lane.to().is_downtown())
 }
 
+test "any curb can be reached from any lane, and the way there is one block more than the best turn's" {
+  set_time_limit(2m)
+  curbs = List.filled_by(space_count / 7, k => lane_of(k * 7))
+  for lane in Set.of(curbs + curbs.map(Lane.opposite)) {
+    turns = lane.onward().filter(next => next.to().is_downtown())
+    for curb in curbs {
+      rest = turns.map(next => next.blocks_to_nearest([curb])).min() else panic("there's a way on")
+      expect lane.blocks_to_nearest([curb]) == if lane == curb { 0 } else { rest + 1 }
+    }
+  }
+}
+
 // The middle space of a curb is halfway between its junctions.
 expect point_of(space_at(0, :east, 3)) == Point { x: 360, y: 0 }
 expect point_of(space_at(8, :north, 3)) == Point { x: 720, y: 1080 }
