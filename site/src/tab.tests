@@ -69,6 +69,16 @@ pub fn point_to(tab: BrowserTab, x: F64, y: F64) {
   tab.point_at(css("canvas"), across, down)
 }
 
+pub fn land(tab: BrowserTab, x: F64, y: F64, finger: Int = 1) {
+  (across, down) = pixel_of(tab, x, y)
+  tab.finger_down(css("canvas"), across, down, finger: finger)
+}
+
+pub fn slide(tab: BrowserTab, x: F64, y: F64, finger: Int = 1) {
+  (across, down) = pixel_of(tab, x, y)
+  tab.finger_move(css("canvas"), across, down, finger: finger)
+}
+
 pub fn sweep(tab: BrowserTab, from: (F64, F64), to: (F64, F64)) {
   point_to(tab, from.0, from.1)
   tab.pointer_down()

@@ -1,7 +1,9 @@
 import test_tabs { BrowserTab, css, wait }
 import ./rules/streets { Block, Heading }
 import ./story { Story }
-import ./tab { brightness, color_by, color_of, look, open_town, pixel_of, point_to, sweep }
+import ./tab {
+  brightness, color_by, color_of, land, look, open_town, pixel_of, point_to, slide, sweep,
+}
 import ./world { World }
 
 with test_tabs
@@ -135,6 +137,46 @@ test "a pinch zooms and paints nothing, and then a tap paints the block that it'
   page.finger_down(css("canvas"), x + 100.0, y)
   page.finger_up()
   expect page.texts(css(".tag:has(.price) .landmark")) == ["Market"]
+}
+
+// Every block is automatic, and the $2 brush is in hand.
+fn open_automatic_town() -> BrowserTab {
+  page = open_town(has_touch_screen: true)
+  for button in ["Automatic", "Paint all", "Price", "$2"] { page.click(button) }
+  page
+}
+
+// A finger slides along the north curbs of blocks 5 and 6. Then a second lands, and they spread.
+fn slide_and_pinch(page: BrowserTab, gap: Duration) {
+  land(page, 380.0, 4.0)
+  slide(page, 470.0, 4.0)
+  wait(gap)
+  land(page, 440.0, 60.0, finger: 2)
+  slide(page, 300.0, 200.0, finger: 2)
+  slide(page, 480.0, 100.0)
+  page.finger_up(finger: 2)
+  page.finger_up()
+  wait(1s)
+  expect not page.is_disabled("Zoom out")
+  page.press_in(css("canvas"), "0")
+}
+
+test "a pinch whose first finger slides before the second lands paints and plants nothing" {
+  set_time_limit(10m)
+  page = open_automatic_town()
+  slide_and_pinch(page, 100ms)
+  expect page.count(css(".price.automatic")) == 35
+
+  page.click("Garden")
+  slide_and_pinch(page, 100ms)
+  wait(2s)
+  look(page)
+  expect count_green(page, 5, :east) == 0 and count_green(page, 6, :east) == 0
+
+  slide_and_pinch(page, 1s)
+  wait(2s)
+  look(page)
+  expect count_green(page, 6, :east) >= 5
 }
 
 test "a drag that runs off a zoomed map paints no block that's out of sight" {
