@@ -1,5 +1,5 @@
-import test_tabs { BrowserTab, css }
-import ./tab { brightness, color_of, look, open_town, point_to, sweep }
+import test_tabs { BrowserTab, css, wait }
+import ./tab { brightness, color_of, land, look, open_town, point_to, slide, sweep }
 
 with test_tabs
 
@@ -61,4 +61,61 @@ test "the cursor stays downtown and in sight, and paints nothing while it's hidd
   page.press("0")
   look(page)
   expect brightness(color_of(page, 16.0, 12.0)) > 220
+}
+
+// ## Fingers
+
+// These tests work along the north curbs of the middle row, which are this far south.
+const curb_y = 148.0
+
+fn middle_of(column: Int) -> F64 { 72.0 * F64(column) + 36.0 }
+
+// Every block costs $5 and is all gardens, so that each brush has something to change.
+fn start_afresh(page: BrowserTab) {
+  for button in ["Price", "$5", "Paint all", "Garden", "Plant", "Paint all"] { page.click(button) }
+}
+
+// Returns the columns in which the middle row's block has since been repriced, automated or paved.
+fn changed_columns(page: BrowserTab) -> List<Int> {
+  page.press_in(css("canvas"), "0")
+  List.filled_by(7, column => column).filter(column => {
+    point_to(page, middle_of(column), curb_y)
+    page.texts(css(".tag:has(.fullness) :is(.price:not(.automatic), .fullness)"))
+      != ["$5", "All gardens"]
+  })
+}
+
+type TouchEnd = lifted | interrupted | pinched
+
+test "a finger's stroke is kept, unless a second lands within 0.3 seconds and makes it a pinch" {
+  set_time_limit(10m)
+  buttons = each(["Price", "$2"].list(), ["Automatic"].list(), ["Garden", "Pave over"].list())
+  page = open_town(has_touch_screen: true)
+  for end in TouchEnd.all {
+    for time_down in [0ms, 100ms, 299ms, 301ms, 1s] {
+      start_afresh(page)
+      for button in buttons { page.click(button) }
+      land(page, middle_of(1), curb_y)
+      slide(page, middle_of(2), curb_y)
+      wait(time_down)
+      slide(page, middle_of(3), curb_y)
+      match end {
+        :lifted => page.finger_up()
+        :interrupted => page.cancel_touch()
+        :pinched => {
+          // Each finger crosses another block, and the first goes on once it's alone again.
+          land(page, middle_of(4), curb_y, finger: 2)
+          slide(page, middle_of(6), curb_y, finger: 2)
+          page.finger_up(finger: 2)
+          slide(page, middle_of(0), curb_y)
+          page.finger_up()
+        }
+      }
+
+      wait(500ms)
+      expect page.is_disabled("Zoom out") == (end is not :pinched)
+      is_pinch = end is :pinched and time_down <= 300ms
+      expect changed_columns(page) == if is_pinch { [] } else { [1, 2, 3] }
+    }
+  }
 }
