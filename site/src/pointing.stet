@@ -1,11 +1,12 @@
 // What the pointer, the wheel and the keys do on the map. One finger, the main button or Enter uses
 // the tool. Two fingers, another button or the wheel move the camera.
-import shading { Vec2, vec2, white }
+import shading { Camera2d, Vec2, vec2, white }
 import extra/gestures
-import ./brush
+import ./brush { Brush }
 import ./camera { Camera, is_in_sight }
 import ./scene/layout
 import ./scene/marks { Mark }
+import ./session
 import ./tools
 
 pub var camera = Camera {}
@@ -46,27 +47,34 @@ pub fn press(event: PointerEvent) {
   point(event)
   @pointers.press(event)
   @is_panning = event.button != 0 or @pointers.count() > 1
+  if makes_pinch(event) { @held = none } else { paint_held() }
+  if event.touch and not @is_panning { hold_back(event.time_stamp) }
 }
 
 pub fn move(event: PointerEvent) {
   point(event)
   motion = @pointers.move(event) else return
-  if @is_panning or tools.tool is :follow {
-    @camera.follow(motion)
-  } else {
+  if not @is_panning and tools.loaded_brush() is some(loaded) {
     from = @camera.place_at(motion.x - motion.dx, motion.y - motion.dy)
-    tools.drag(from, @camera.place_at(motion.x, motion.y), @camera.shown())
+    to = @camera.place_at(motion.x, motion.y)
+    paint(Stroke { brush: loaded, from, to, shown: @camera.shown() })
+  } else {
+    @camera.follow(motion)
   }
 }
 
 pub fn lift(event: PointerEvent) {
+  paint_held()
   is_tap = @pointers.lift(event)
   if is_tap and not @is_panning {
     tools.tap(@camera.place_at(event.x, event.y), @camera.shown())
   }
 }
 
-pub fn cancel(event: PointerEvent) { @pointers.cancel(event) }
+pub fn cancel(event: PointerEvent) {
+  paint_held()
+  @pointers.cancel(event)
+}
 
 pub fn leave() { @pixel = none }
 
@@ -74,6 +82,47 @@ pub fn turn_wheel(event: PointerEvent) {
   point(event)
   event.prevent_default()
   @camera.follow(gestures.wheel(event, always_zooms: true))
+}
+
+// ## Telling a stroke from a pinch
+
+// A second finger that lands this soon after the first makes a pinch. Until then the first one's
+// strokes are held back, and not painted and undone, since drivers would act on them meanwhile.
+const pinch_time = 300ms
+
+data Stroke { brush: Brush, from: Vec2, to: Vec2, shown: Camera2d }
+
+// `landed` is the time stamp of the first finger's press.
+data Held { landed: F64, strokes: List<Stroke> = [] }
+
+var held: Held? = none
+
+action hold_back(landed: F64) {
+  restart if running
+
+  @held = Held { landed }
+  await sleep(pinch_time)
+
+  // A busy page may not yet have heard of a finger that landed in time. It will by its next frame.
+  _ = await Window.next_frame()
+  paint_held()
+}
+
+fn makes_pinch(press: PointerEvent) -> Bool {
+  @held is some(held) and press.time_stamp - held.landed <= F64(pinch_time.ms())
+}
+
+fn paint(stroke: Stroke) {
+  if edit @held is some(held) {
+    held.strokes.push(stroke)
+  } else {
+    session.paint(stroke.brush, stroke.from, stroke.to, stroke.shown)
+  }
+}
+
+fn paint_held() {
+  released = @held.take() else return
+  for stroke in released.strokes { paint(stroke) }
 }
 
 // ## The keys

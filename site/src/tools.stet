@@ -26,7 +26,8 @@ pub fn choose_price(chosen: Price) { @price = chosen }
 
 pub fn choose_planting(chosen: Bool) { @is_planting = chosen }
 
-fn loaded_brush() -> Brush? {
+// Following a driver is the one tool that has no brush.
+pub fn loaded_brush() -> Brush? {
   match @tool {
     :price => Brush.price(@price)
     :automatic => Brush.automatic
@@ -43,11 +44,11 @@ pub fn marks(pointer: Vec2?) -> List<Mark> {
 }
 
 pub fn tap(at: Vec2, shown: Camera2d) {
-  if @tool is :follow { session.follow_car_near(at) } else { drag(at, at, shown) }
-}
-
-pub fn drag(from: Vec2, to: Vec2, shown: Camera2d) {
-  if loaded_brush() is some(loaded) { session.paint(loaded, from, to, shown) }
+  if loaded_brush() is some(loaded) {
+    session.paint(loaded, at, at, shown)
+  } else {
+    session.follow_car_near(at)
+  }
 }
 
 pub fn paint_everywhere() {

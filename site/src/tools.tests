@@ -179,6 +179,48 @@ test "a pinch whose first finger slides before the second lands paints and plant
   expect count_green(page, 6, :east) >= 5
 }
 
+test "a second finger that lands a second late ends the stroke, and what was painted stays" {
+  set_time_limit(5m)
+  page = open_automatic_town()
+  slide_and_pinch(page, 1s)
+  expect page.texts(css(".price:not(.automatic)")) == ["$2", "$2"]
+  expect page.texts(css(".price"))[5..7] == ["$2", "$2"]
+}
+
+test "a flick paints all three blocks that it crosses, and a pinch just after it paints none" {
+  set_time_limit(5m)
+  page = open_automatic_town()
+  land(page, 36.0, 36.0)
+  slide(page, 180.0, 36.0)
+  wait(100ms)
+  page.finger_up()
+  expect page.texts(css(".price"))[..4] == ["$2", "$2", "$2", "Free"]
+
+  // The flick's own 0.3 seconds run out in the middle of this.
+  wait(100ms)
+  slide_and_pinch(page, 290ms)
+  expect page.count(css(".price.automatic")) == 32
+}
+
+test "a mouse paints at once, and a resting finger without being lifted" {
+  set_time_limit(5m)
+  page = open_automatic_town()
+  point_to(page, 36.0, 36.0)
+  page.pointer_down()
+  point_to(page, 108.0, 36.0)
+  expect page.count(css(".price.automatic")) == 33
+  page.pointer_up()
+
+  // The stroke keeps the price that it was made with.
+  land(page, 180.0, 36.0)
+  slide(page, 252.0, 36.0)
+  page.press_in("$5", "enter")
+  wait(400ms)
+  expect page.texts(css(".price"))[..5] == ["$2", "$2", "$2", "$2", "Free"]
+  slide(page, 324.0, 36.0)
+  expect page.texts(css(".price"))[..6] == ["$2", "$2", "$2", "$5", "$5", "Free"]
+}
+
 test "a drag that runs off a zoomed map paints no block that's out of sight" {
   set_time_limit(5m)
   page = open_town()
