@@ -311,3 +311,16 @@ test "a click on a car shows its driver's story, door and memory of spaces" {
   page.click("Stop following")
   expect page.count(css(".driver")) == 0
 }
+
+test "soon after every block is painted $8, someone who's circling is going back for a space" {
+  set_time_limit(5m)
+  page = open_town()
+  for button in ["$8", "Paint all", "Fast"] { page.click(button) }
+  wait(1s)
+  for button in ["Pause", "Follow", "Find someone circling"] { page.click(button) }
+  for _ in 0..20 {
+    if page.has_text(css(".status-line"), "Circling") { page.click("Find someone circling") }
+  }
+
+  expect page.has_text(css(".status-line"), "Going back for a space, after")
+}
