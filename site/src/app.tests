@@ -170,3 +170,18 @@ test "the whole map and every tool are on the first screen, whatever its size" {
     }
   }
 }
+
+test "on a touch screen, every tool's button is wholly on the screen" {
+  set_time_limit(10m)
+  page = open_town(has_touch_screen: true)
+  for tool in ["Price", "Automatic", "Garden", "Follow"] {
+    page.click(tool)
+    for width in [320, 360, 375, 381, 390, 412, 430, 441, 480] {
+      page.resize(width, 800)
+      expect not page.overflows_horizontally(css("html"))
+      for box in page.bounding_boxes(css(".toolbar button, .toolbar input")) {
+        expect box.x >= 0.0 and box.x + box.width <= F64(width)
+      }
+    }
+  }
+}

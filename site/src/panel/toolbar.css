@@ -14,6 +14,11 @@
   .swatches button { width: 2.3rem; font-size: 0.9rem; }
 }
 
+/* A touch screen's buttons are larger, and the four tools still have to fit in a row. */
+@media (pointer: coarse) and (max-width: 440px) {
+  .segmented button { padding-inline: 0.45rem; }
+}
+
 @media (max-width: 380px) {
   .segmented :global(svg) { display: none; }
 }
