@@ -293,6 +293,9 @@ test "a click on a car shows its driver's story, door and memory of spaces" {
     "Circling, after {car.trip.leg()} blocks. Will give up at {errand.patience}."
   )
 
+  expect page.texts(css(".driver li"))
+    == ["Door", "Within their walk", "Taken", "Would do", "Too far", "Too pricey"]
+
   look(page)
   door = color_by(page, errand.door, 11.2)
   expect brightness(color_of(page, x, y)) > 240

@@ -20,8 +20,10 @@ pub view DriverCard(story: Story) {
     if story.thought is some(thought) { <p class="thought">"“{thought}”"</p> }
     <ul aria-label="What the driver has seen">
       <li class="door">"Door"</li>
+      <li class="reach">"Within their walk"</li>
       <li class="taken">"Taken"</li>
-      <li class="usable">"Empty"</li>
+      <li class="usable">"Would do"</li>
+      <li class="far">"Too far"</li>
       <li class="dear">"Too pricey"</li>
     </ul>
   </section>

@@ -14,6 +14,7 @@ import ./walkers
 
 const taken = srgb(0x8b93a7)
 const usable = srgb(0x5cf29a)
+const too_far = srgb(0x2f6fe0)
 const too_dear = srgb(0xff5c9e)
 const goal = srgb(0xffe066)
 
@@ -89,8 +90,9 @@ fn destination(errand: Errand) -> List<Mark> {
 fn sighting(seen: Sighting, errand: Errand) -> Mark {
   color = match seen.look {
     :taken(_) | :garden => taken
-    :empty(price) if errand.can_afford(price) => usable
-    :empty(_) => too_dear
+    :empty(price) if not errand.can_afford(price) => too_dear
+    :empty(_) if errand.walk_from(seen.space) > errand.tolerance => too_far
+    :empty(_) => usable
   }
 
   Mark {
