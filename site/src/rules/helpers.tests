@@ -1,5 +1,6 @@
 import ./driver { Driver, Errand }
 import ./meters { Meters }
+import ./plan { Charge, Plan }
 import ./streets { Junction, Lane, Space }
 import ./town { CarId, Town }
 
@@ -32,4 +33,13 @@ pub fn come_up_to(edit town: Town, space: Space) -> CarId {
   id = town.admit(driver)
   while town.drive(id, streets.space_length, Meters()) != space {}
   id
+}
+
+// The same charge is on every block, and there are no gardens.
+pub fn everywhere(charge: Charge) -> Plan {
+  Plan { ..plan.left_alone, charges: List.filled(streets.block_count, charge) }
+}
+
+pub fn all_gardens() -> Plan {
+  Plan { ..plan.left_alone, gardens: List.filled(streets.space_count, true) }
 }
