@@ -1,4 +1,5 @@
 // The page: a map of downtown, with tools under it and a panel of figures beside it.
+import widgets/dialog
 import widgets/tooltips
 import ./commands
 import ./map { TownMap }
@@ -12,6 +13,7 @@ view Page() {
     <TownMap/>
     <Toolbar/>
     if commands.shows_help { <Help/> }
+    <dialog.ConfirmDialog/>
     <tooltips.Tooltips/>
   </main>
 }

@@ -3,6 +3,9 @@ import ./tab { brightness, color_of, land, look, open_town, point_to, slide, swe
 
 with test_tabs
 
+// This is the last of the panel's controls.
+const before_the_map = "Put on the map: Left alone"
+
 fn press_all(page: BrowserTab, keys: Str) {
   for name in keys.split(' ') { page.press(name) }
 }
@@ -10,7 +13,7 @@ fn press_all(page: BrowserTab, keys: Str) {
 test "the keys alone can show how full the Market is, and paint just that block" {
   set_time_limit(5m)
   page = open_town()
-  page.press_in("Skip an hour", "tab")
+  page.press_in(before_the_map, "tab")
   expect page.is_focused(css("canvas"))
   press_all(page, "right right right down down down")
   expect page.texts(css(".tag:has(.fullness) .landmark")) == ["Market"]
@@ -31,7 +34,7 @@ test "every tool does the same from the keyboard as from the mouse" {
 
   // Both point at the north curb of the block south of the Market.
   point_to(by_mouse, 324.0, 294.0)
-  by_keys.press_in("Skip an hour", "tab")
+  by_keys.press_in(before_the_map, "tab")
   press_all(by_keys, "right right right down down down down down shift+up shift+up")
   for k, tool in tools.Tool.all {
     before = readings(by_keys)
@@ -54,7 +57,7 @@ test "the cursor stays downtown and in sight, and paints nothing while it's hidd
   // It's still in the corner after a trip to the prices.
   page.press_in("$5", "enter")
   expect page.count(css(".fullness")) == 0
-  page.press_in("Skip an hour", "tab")
+  page.press_in(before_the_map, "tab")
   page.press("enter")
   expect page.count(css(".price")) == 1 and page.texts(css(".tag"))[0].starts_with("$5")
 

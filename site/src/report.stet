@@ -2,6 +2,7 @@
 import ./rules/clock { Tick }
 import ./rules/history { History }
 import ./rules/meters { Meter, Occupancy, Percent }
+import ./rules/plan { Plan }
 import ./rules/streets
 import ./rules/tally { Census, Outcomes }
 import ./story { Story }
@@ -13,6 +14,7 @@ pub data Report {
   meters: List<Meter>,
   occupancies: List<Occupancy>,
   target: Percent,
+  plan: Plan,
   yours: Figures,
   untouched: Figures,
   story: Story?,
@@ -26,6 +28,7 @@ pub fn Report.of(world: World) -> Report {
     meters: study.yours.meters.blocks,
     occupancies: List.filled_by(streets.block_count, block => study.yours.town.occupancy(block)),
     target: study.yours.meters.target,
+    plan: Plan.of(study.yours),
     yours: Figures.of(study.yours.history),
     untouched: Figures.of(study.untouched.history),
     story: world.followed.map(followed => Story.of(followed.car)),

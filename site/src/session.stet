@@ -4,6 +4,7 @@ import ./brush { Brush }
 import ./report { Report }
 import ./rules/clock
 import ./rules/meters { Percent }
+import ./rules/plan { Plan }
 import ./world { World }
 
 const ticks_per_report = 10
@@ -55,6 +56,11 @@ pub fn paint_everywhere(brush: Brush) {
 
 pub fn set_target(target: Percent) {
   @world.study.yours.meters.target = target
+  refresh()
+}
+
+pub fn put_on_the_map(chosen: Plan) {
+  chosen.put_on(edit @world.study.yours)
   refresh()
 }
 

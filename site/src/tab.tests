@@ -85,3 +85,16 @@ pub fn sweep(tab: BrowserTab, from: (F64, F64), to: (F64, F64)) {
   point_to(tab, to.0, to.1)
   tab.pointer_up()
 }
+
+// `brush` is a tool's label, or a price's while the Price tool is in hand.
+pub fn paint_all(tab: BrowserTab, brush: Str) {
+  tab.click(brush)
+  tab.click("Paint all")
+}
+
+pub fn keep_as(tab: BrowserTab, name: Str) {
+  tab.type("Plan's name", name)
+  tab.press("enter")
+}
+
+pub fn plan_names(tab: BrowserTab) -> List<Text> { tab.texts(css(".plans .name")) }

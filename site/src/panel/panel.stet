@@ -7,6 +7,7 @@ import ../session { Pace }
 import ../words
 import ./comparison { Chart, PastHour }
 import ./driver_card { DriverCard }
+import ./plan_list { PlanList }
 
 pub view Panel() {
   <aside class="panel">
@@ -29,6 +30,7 @@ pub view Panel() {
       yours={session.report.yours.past_hour}
       untouched={session.report.untouched.past_hour}
     />
+    <PlanList/>
   </aside>
 }
 

@@ -1,10 +1,12 @@
 // A plan is all that the user has set on the map. What an automatic price has reached is no part of
 // it, so time alone never changes one.
+import json { Json }
 import ./downtown { Downtown }
 import ./meters { Meter, Percent, Price }
 import ./streets { block_count, space_count }
 
 pub type Charge = painted(Price) | automatic
+pub Charge is Json
 
 fn charge_of(meter: Meter) -> Charge {
   if meter.is_automatic { :automatic } else { :painted(meter.price) }
@@ -13,6 +15,8 @@ fn charge_of(meter: Meter) -> Charge {
 // There's a charge for each block, and `gardens` says of each space whether it's one.
 pub data Plan { charges: List<Charge>, gardens: List<Bool>, target: Percent }
   where charges.size == block_count and gardens.size == space_count
+
+pub Plan is Json
 
 pub const left_alone = Plan {
   charges: List.filled(block_count, Charge.painted(0)),

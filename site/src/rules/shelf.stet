@@ -1,4 +1,5 @@
 // The plans that the user has kept, and the rules for their names.
+import json { Json }
 import unicode
 import ./plan { Plan, left_alone }
 
@@ -10,6 +11,7 @@ pub const left_alone_name = "Left alone"
 pub const on_the_map_name = "On the map"
 
 pub data Named { name: Text, plan: Plan }
+pub Named is Json
 
 // `in_use` has the name as it's listed.
 pub type Refusal = blank | too_long | reserved | full | in_use(Text)
@@ -28,9 +30,12 @@ fn fault_in(name: Str) -> Refusal? {
 pub type Shelf { pub readonly kept: List<Named> = [] }
   claim @kept.size <= 6
   claim every named in @kept { fault_in(named.name) is none }
+  // allow(slow-guard): there are at most six.
   claim every later in 0..@kept.size {
     every earlier in 0..later { not is_same_name(@kept[earlier].name, @kept[later].name) }
   }
+
+pub Shelf is Json
 
 pub fn Shelf.new() -> Shelf { Shelf {} }
 
