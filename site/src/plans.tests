@@ -153,3 +153,27 @@ test "a plan that another tab keeps while this one is asking isn't lost, or repl
   keep_as(one, "third")
   expect one.is_visible("Replace “Third”?")
 }
+
+test "a plan's picture has its own prices and gardens, whatever is painted afterward" {
+  set_time_limit(5m)
+  page = open_town()
+  page.click("$8")
+  sweep(page, (108.0, 108.0), (108.0, 108.0))
+  page.click("Automatic")
+  sweep(page, (36.0, 36.0), (108.0, 36.0))
+  page.click("Garden")
+  sweep(page, (324.0, 221.0), (324.0, 221.0))
+  keep_as(page, "Mixed")
+  paint_all(page, "Garden")
+
+  mixed = "li:last-child .picture"
+  expect page.name_of(css(mixed)) == "1 priced block, 2 automatic, 7 gardens, target 85%"
+  expect page.count(css("{mixed} .automatic")) == 2 and page.count(css(".picture .free")) == 67
+
+  // City Hall is violet, and the line of gardens runs along the north side of the Market.
+  hall = css("{mixed} rect:not(.free, .automatic)")
+  expect ["x", "y", "fill"].map(name => page.attribute(hall, name) else "")
+    == ["87", "87", "rgb(155 69 255)"]
+  line = page.attribute(css("{mixed} path"), "d") else ""
+  expect line.starts_with("M301 225l7 0") and line.ends_with("M341 225l7 0")
+}

@@ -12,3 +12,4 @@ li[aria-current="true"] { border-color: #aab2c5; }
 .name { grid-area: name; font-weight: 600; white-space: pre-wrap; overflow-wrap: anywhere; }
 .put { grid-area: put; justify-self: start; }
 .delete { grid-area: delete; }
+.picture { grid-area: picture; }

@@ -3,6 +3,7 @@ import icons { Icon }
 import ../plans
 import ../rules/shelf { Named, Refusal }
 import ../session
+import ./plan_picture { PlanPicture }
 
 pub view PlanList() {
   <section class="plans" aria-label="Plans">
@@ -63,6 +64,7 @@ fn reason(refusal: Refusal) -> Text {
 
 view Entry(named: Named) {
   <li aria-current={named.plan == session.report.plan}>
+    <PlanPicture class="picture" plan={named.plan}/>
     <b class="name">{named.name}</b>
     <button
       class="small put"

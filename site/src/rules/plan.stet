@@ -34,6 +34,8 @@ pub fn Plan.of(downtown: Downtown) -> Plan {
   }
 }
 
+pub fn Plan.garden_count(self) -> Int { @gardens.count(is_garden => is_garden) }
+
 pub spec fn Plan.is_on(self, downtown: Downtown) -> Bool {
   downtown.meters.target == @target
     and every block in 0..block_count {
