@@ -5,6 +5,7 @@ import ./report { Report }
 import ./rules/clock
 import ./rules/meters { Percent }
 import ./rules/plan { Plan }
+import ./rules/study { page_seed }
 import ./world { World }
 
 const ticks_per_report = 10
@@ -16,7 +17,7 @@ pub table Pace | rate: F64 {
   fast         | 5.0
 }
 
-pub var world = World(1)
+pub var world = World(page_seed)
 pub var report = Report.of(@world)
 
 // Someone who has asked their device for less motion gets a still town, until they press Play.

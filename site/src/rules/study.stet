@@ -21,7 +21,10 @@ spec fn is_left_alone(downtown: Downtown) -> Bool {
 }
 
 // The streets are empty at this time on the first day.
-const dawn = 7 * clock.ticks_per_hour
+pub const dawn = 7 * clock.ticks_per_hour
+
+// This makes up the page's drivers, both in the running town and when a plan is tried.
+pub const page_seed = 1
 
 // Runs the first morning up to `start`. The two downtowns are alike until then, so one will do.
 pub fn Study.new(seed: Int, start: Tick = dawn) -> Study {
