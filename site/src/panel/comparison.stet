@@ -80,8 +80,16 @@ pub view PastHour(yours: Outcomes, untouched: Outcomes) {
         untouched="{untouched.found_nothing}"
       />
       <Figure label="Priced out" yours="{yours.priced_out}" untouched="{untouched.priced_out}"/>
-      <Figure label="Average walk" yours={walk(yours)} untouched={walk(untouched)}/>
-      <Figure label="Meters took" yours={takings(yours)} untouched={takings(untouched)}/>
+      <Figure
+        label="Average walk"
+        yours={words.average_walk(yours)}
+        untouched={words.average_walk(untouched)}
+      />
+      <Figure
+        label="Meters took"
+        yours={words.takings(yours)}
+        untouched={words.takings(untouched)}
+      />
     </dl>
   </section>
 }
@@ -93,7 +101,3 @@ view Figure(label: Str, yours: Str, untouched: Str) {
     <dd class="otherwise">"left alone, {untouched}"</dd>
   </div>
 }
-
-fn walk(outcomes: Outcomes) -> Text { outcomes.average_walk().map(words.distance) else "–" }
-
-fn takings(outcomes: Outcomes) -> Text { words.dollars((outcomes.takings + 50) / 100 * 100) }

@@ -91,3 +91,17 @@ pub fn Shelf.lists(self, plan: Plan) -> Bool {
 
   @listed().any(named => named.plan == plan)
 }
+
+// Returns the plans to compare, which are the listed ones and then the map's, if it isn't listed.
+pub fn Shelf.compared(self, on_the_map: Plan) -> List<Named> {
+  spec count = @kept.size + 1
+
+  claim result.size == count + Int(not @lists(on_the_map)) and result[..count] == @listed()
+  claim if result.size > count {
+    result[count].name == "On the map" and result[count].plan == on_the_map
+  }
+
+  var all = @listed()
+  if not @lists(on_the_map) { all.push(Named { name: on_the_map_name, plan: on_the_map }) }
+  all
+}

@@ -42,3 +42,10 @@ test "capitals don't tell two names apart in any alphabet, but accents do" {
   expect shelf_of(["café", each("CAFÉ", "cafe\u{301}")]) fails Refusal.in_use("café")
   expect shelf_of(["café", "cafe"]).kept.size == 2
 }
+
+test "the map's plan is compared last, and only if it isn't listed" {
+  shelf = shelf_of(["Auto"])
+  expect shelf.compared(each(left_alone, everywhere(:automatic))) == shelf.listed()
+  expect shelf.compared(everywhere(:painted(200)))
+    == shelf.listed() + [Named { name: "On the map", plan: everywhere(:painted(200)) }]
+}

@@ -1,0 +1,78 @@
+// What the table of plans says: its rows, its columns and the figure in each cell.
+import ./rules/shelf { Named }
+import ./rules/tally
+import ./rules/trial { Door, Means, Share, Trial }
+import ./words
+
+pub type Row =
+  | circling
+  | found
+  | gave_up
+  | priced_out
+  | looking
+  | walk
+  | takings
+  | gardens
+  | by_means(Means)
+  | by_door(Door)
+
+pub const rows: List<Row> = [
+  Row.circling,
+  :found,
+  :gave_up,
+  :priced_out,
+  :looking,
+  :walk,
+  :takings,
+  :gardens,
+]
+  + Means.all.map(means => Row.by_means(means))
+  + Door.all.map(door => Row.by_door(door))
+
+pub table Row.label(self) -> Str {
+  :circling        => "Circling"
+  :found           => "Found a space"
+  :gave_up         => "Gave up looking"
+  :priced_out      => "Priced out"
+  :looking         => "Still looking"
+  :walk            => "Average walk"
+  :takings         => "Meters took"
+  :gardens         => "Gardens"
+  :by_means(means) => means.label
+  :by_door(door)   => door.label
+}
+
+pub fn Row.figure(self, trial: Trial) -> Text {
+  match self {
+    :circling => "{tally.percent(trial.circling, trial.driving)}%"
+    :found => trial.outcomes.parked.with_commas()
+    :gave_up => trial.outcomes.found_nothing.with_commas()
+    :priced_out => trial.outcomes.priced_out.with_commas()
+    :looking => trial.looking.with_commas()
+    :walk => words.average_walk(trial.outcomes)
+    :takings => words.takings(trial.outcomes)
+    :gardens => trial.plan.garden_count().with_commas()
+    :by_means(means) => percent_found(trial.by_means[Int(means)])
+    :by_door(door) => percent_found(trial.by_door[Int(door)])
+  }
+}
+
+fn percent_found(share: Share) -> Text { "{tally.percent(share.found, share.errands)}%" }
+
+// A column has no trial until its plan has been tried.
+pub data Column { name: Text, trial: Trial? }
+
+// A trial is found by its plan and never by a name, which may since have been given to another.
+pub fn columns(compared: [Named], trials: [Trial]) -> List<Column> {
+  claim result.size == compared.size and every at, named in compared {
+    result[at].name == named.name and match result[at].trial {
+      some(trial) => trial.plan == named.plan and trials.has(trial)
+      none => not trials.any(trial => trial.plan == named.plan)
+    }
+  }
+
+  compared.map(named => Column {
+    name: named.name,
+    trial: trials.first_where(trial => trial.plan == named.plan),
+  })
+}

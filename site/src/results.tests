@@ -1,0 +1,44 @@
+import ./rules/helpers { all_gardens, everywhere }
+import ./rules/plan { Plan, left_alone }
+import ./rules/streets
+
+fn figures(plan: Plan) -> Text {
+  tried = Trial.of(plan)
+  rows.map(row => row.figure(tried)).join(" | ")
+}
+
+test "each row has its figure, to the nearest percent, meter and dollar" {
+  set_time_limit(10m)
+  expect figures(left_alone)
+    == "23% | 2,831 | 92 | 0 | 13 | 51 m | $0 | 0 | 96% | 96% | 97% | 95% | 94% | 100% | 90% | 99%"
+  expect figures(everywhere(:automatic))
+    == "12% | 2,542 | 23 | 359 | 12 | 51 m | $4,589 | 0 | 77% | 89% | 99% | 80% | 79% | 97% | 74% | 93%"
+}
+
+test "a lower target leaves less circling, and prices more out" {
+  set_time_limit(10m)
+  expect figures(Plan { ..everywhere(:automatic), target: 70 })
+    .starts_with("10% | 2,416 | 12 | 496 |")
+}
+
+test "gardens on the Market's north curb cost a few drivers their space" {
+  set_time_limit(10m)
+  var planted = left_alone
+  for slot in 0..7 { planted.gardens[streets.space_at(25, :east, slot)] = true }
+  tried = Trial.of(planted)
+  expect [Row.gardens, :found, :gave_up].map(row => row.figure(tried)) == ["7", "2,822", "102"]
+}
+
+test "a town that's all gardens has no average walk" {
+  set_time_limit(10m)
+  expect figures(all_gardens())
+    .ends_with("% | 0 | 2,562 | 0 | 374 | – | $0 | 980 | 0% | 0% | 0% | 0% | 0% | 0% | 0% | 0%")
+}
+
+test "a name that has been given to another plan doesn't keep the old one's figures" {
+  set_time_limit(10m)
+  flat = Trial.of(everywhere(:painted(200)))
+  compared = [Named { name: "Flat", plan: left_alone }, Named { name: "Other", plan: flat.plan }]
+  expect columns(compared, [flat])
+    == [Column { name: "Flat", trial: none }, Column { name: "Other", trial: flat }]
+}
