@@ -2,9 +2,11 @@
 import widgets/dialog
 import widgets/tooltips
 import ./commands
+import ./comparing
 import ./map { TownMap }
 import ./panel/help { Help }
 import ./panel/panel { Panel }
+import ./panel/plan_table { PlanTable }
 import ./panel/toolbar { Toolbar }
 
 view Page() {
@@ -13,6 +15,7 @@ view Page() {
     <TownMap/>
     <Toolbar/>
     if commands.shows_help { <Help/> }
+    if comparing.is_open { <PlanTable/> }
     <dialog.ConfirmDialog/>
     <tooltips.Tooltips/>
   </main>

@@ -8,6 +8,7 @@ import ./session
 live saved = storage.slot("plans", Shelf(), shows_notice: false)
 
 pub live listed = @saved.value.listed()
+pub live compared = @saved.value.compared(session.report.plan)
 pub live is_unreadable = @saved.is_unreadable
 pub live is_unsaved = @saved.has_failed
 

@@ -4,6 +4,9 @@ import ./rules/tally
 import ./rules/trial { Door, Means, Share, Trial }
 import ./words
 
+// This stands over the rows' labels.
+pub const corner = "Plan"
+
 pub type Row =
   | circling
   | found

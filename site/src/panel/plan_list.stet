@@ -1,5 +1,6 @@
 // The list of plans, and the form that adds to it.
 import icons { Icon }
+import ../comparing
 import ../plans
 import ../rules/shelf { Named, Refusal }
 import ../session
@@ -7,7 +8,10 @@ import ./plan_picture { PlanPicture }
 
 pub view PlanList() {
   <section class="plans" aria-label="Plans">
-    <header><h2>"Plans"</h2></header>
+    <header>
+      <h2>"Plans"</h2>
+      <button class="primary small" on.click={comparing.show(true)}>"Compare plans"</button>
+    </header>
     <KeepForm/>
     if plans.is_unsaved {
       <p class="alert warning" role="alert">

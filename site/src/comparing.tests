@@ -1,0 +1,140 @@
+import test_tabs { BrowserTab, becomes_true, css, wait }
+import ./tab { keep_as, open_town, paint_all, sweep }
+
+with test_tabs
+
+fn compare(page: BrowserTab) {
+  page.click("Compare plans")
+  expect becomes_true(5s, () => page.is_visible("The table is finished."))
+}
+
+fn names(page: BrowserTab) -> List<Text> { page.texts(css(".figures thead th"))[1..].list() }
+
+// The first plan's column is 1.
+fn column(page: BrowserTab, number: Int) -> Text {
+  page.texts(css(".line td:nth-of-type({number})")).join(" | ")
+}
+
+const auto =
+  "12% | 2,542 | 23 | 359 | 12 | 51 m | $4,589 | 0 | 77% | 89% | 99% | 80% | 79% | 97% | 74% | 93%"
+
+test "three plans are compared over the same day, and are the same after a reload" {
+  set_time_limit(15m)
+  page = open_town()
+  paint_all(page, "Automatic")
+  keep_as(page, "Auto")
+  page.click("Price")
+  paint_all(page, "$2")
+  keep_as(page, "Flat")
+  for priced_blocks in [35, 0] {
+    expect page.count(css(".price")) == priced_blocks
+    compare(page)
+    expect names(page) == ["Left alone", "Auto", "Flat"]
+    expect page.texts(css(".line")) == [
+      "Circling 23% 12% 2%",
+      "Found a space 2,831 2,542 1,787",
+      "Gave up looking 92 23 0",
+      "Priced out 0 359 1,137",
+      "Still looking 13 12 12",
+      "Average walk 51 m 51 m 65 m",
+      "Meters took $0 $4,589 $8,603",
+      "Gardens 0 0 0",
+      "Under $2 96% 77% 0%",
+      "$2 to under $5 96% 89% 100%",
+      "$5 or more 97% 99% 100%",
+      "City Hall 95% 80% 62%",
+      "Market 94% 79% 61%",
+      "Library 100% 97% 57%",
+      "Theater 90% 74% 58%",
+      "Elsewhere 99% 93% 62%",
+    ]
+
+    expect page.has_text(css("dialog"), "It's one made-up day, so a point either way may be luck.")
+    page.reload()
+    wait(300ms)
+  }
+}
+
+test "comparing leaves the running town alone, and the hour doesn't change a plan's figures" {
+  set_time_limit(15m)
+  page = open_town()
+  paint_all(page, "Automatic")
+  page.click("Skip an hour")
+  keep_as(page, "Auto")
+  compare(page)
+  page.click("Back to the town")
+  page.click("Skip an hour")
+  past_hour = page.texts(css(".figure"))
+  expect past_hour[..3] == ["205", "3", "30"] and past_hour[4] == "$397"
+
+  compare(page)
+  expect names(page) == ["Left alone", "Auto"] and column(page, 2) == auto
+  page.click("Back to the town")
+  page.type("Target", "70")
+  compare(page)
+  expect names(page) == ["Left alone", "Auto", "On the map"] and column(page, 2) == auto
+  expect column(page, 3).starts_with("10% | 2,416 | 12 | 496 |")
+}
+
+test "the map's column follows its gardens, and is blank until the new ones have been tried" {
+  set_time_limit(15m)
+  page = open_town()
+  page.click("Garden")
+  sweep(page, (324.0, 221.0), (324.0, 221.0))
+  compare(page)
+  expect column(page, 2).contains("% | 2,822 | 102 |") and column(page, 2).contains("$0 | 7 |")
+
+  page.click("Back to the town")
+  page.click("Paint all")
+  page.click("Compare plans")
+  expect page.is_visible("Trying 1 plan…")
+  expect page.texts(css(".line td:last-child")) == List.filled(16, Text("…"))
+  expect becomes_true(5s, () => page.is_visible("The table is finished."))
+  expect column(page, 2)
+    .ends_with("% | 0 | 2,562 | 0 | 374 | – | $0 | 980 | 0% | 0% | 0% | 0% | 0% | 0% | 0% | 0%")
+}
+
+test "a plan that another tab replaces while it's being tried gets the new one's figures" {
+  set_time_limit(15m)
+  (page, other) = (open_town(), open_town())
+  paint_all(other, "$2")
+  keep_as(other, "Ours")
+  paint_all(other, "Automatic")
+  keep_as(other, "Ours")
+  page.click("Compare plans")
+  expect page.is_visible("Trying 2 plans…")
+  other.click("Replace")
+  expect becomes_true(5s, () => page.is_visible("The table is finished."))
+  expect names(page) == ["Left alone", "Ours"] and column(page, 2) == auto
+}
+
+test "on a phone, each of eight columns can be brought beside the rows' labels" {
+  set_time_limit(15m)
+  page = open_town(has_touch_screen: true)
+  for name in ["A", "W".repeat(24), "Shops first, then the rest", "D", "E", "F"] {
+    keep_as(page, name.first_bytes(24))
+  }
+
+  paint_all(page, "$8")
+  for width in [320, 375, 390, 412] {
+    page.resize(width, 640)
+    expect not page.overflows_horizontally(css("html"))
+    for box in page.bounding_boxes(css(".plans button")) { expect box.x + box.width <= F64(width) }
+
+    compare(page)
+    frame = page.bounding_box(css(".figures"))
+    expect names(page).size == 8 and frame.x >= 0.0 and frame.x + frame.width <= F64(width)
+    for number in 1..=8 {
+      (label, cell) = (css(".line:last-child th"), css(".line:last-child td:nth-of-type({number})"))
+      edge = frame.x + page.bounding_box(label).width
+      page.scroll_by(css(".figures"), page.bounding_box(cell).x - edge, 900.0)
+      shown = page.bounding_box(cell)
+      expect (page.bounding_box(label).x - frame.x).abs() <= 1.0
+      expect shown.x >= edge - 1.0 and shown.x + shown.width <= frame.x + frame.width + 1.0
+      expect shown.y + shown.height <= min(frame.y + frame.height + 1.0, 640.0)
+      expect (page.bounding_boxes(css(".figures thead th"))[number].y - frame.y).abs() <= 1.0
+    }
+
+    page.click("Back to the town")
+  }
+}

@@ -1,0 +1,73 @@
+// The table that compares the plans over the same day.
+import fields
+import extra/data_table
+import widgets/dialog
+import ../comparing
+import ../results { Column, Row }
+import ../rules/trial { Door, Means }
+
+// The table knows a row by its place in `results.rows`, and a plan's column by its place too.
+pub data Line { at: Int, label: Text }
+pub Line is fields.Fields
+
+pub view PlanTable() {
+  <dialog.Dialog class="comparing" aria-label="Compare plans" on.close={comparing.show(false)}>
+    <header>
+      <h2>"Compare plans"</h2>
+      <button class="small" on.click={comparing.show(false)}>"Back to the town"</button>
+    </header>
+    <p class="muted">
+      "Each plan meets Day 1's drivers, from empty streets at 7 am to midnight. It's one made-up day, so a point either way may be luck."
+    </p>
+    <Figures columns={comparing.columns}/>
+    <footer>
+      <p role="status">
+        if comparing.has_failed {
+          "Some plans couldn't be tried. Check your connection, and open this table again."
+        } else if comparing.untried_count > 0 {
+          "Trying {comparing.untried_count.with_noun("plan", "plans")}…"
+        } else {
+          "The table is finished."
+        }
+      </p>
+    </footer>
+  </dialog.Dialog>
+}
+
+view Figures(columns: List<Column>) {
+  live lines = List.filled_by(results.rows.size, at => Line { at, label: results.rows[at].label() })
+  live headers = [data_table.column("label", results.corner, sortable: false)] + List.filled_by(
+    columns.size,
+    at => data_table.column("{at}", columns[at].name, numeric: true, has_data: false),
+  )
+  live table = data_table.table(@lines, line => line.label, @headers)
+
+  <data_table.Table
+    table={@table}
+    label="The plans' figures"
+    cards={false}
+    class="figures pin-first"
+    tabindex="0"
+  >
+    view row(_, shown) {
+      measure = results.rows[shown.record.at]
+      if heading_above(measure) is some(heading) {
+        <tr class="heading"><th colspan={columns.size + 1}><span>{heading}</span></th></tr>
+      }
+      <tr class="line">
+        <th scope="row">{measure.label()}</th>
+        for column in columns key column.name {
+          <td>
+            if column.trial is some(tried) { {measure.figure(tried)} } else { "…" }
+          </td>
+        }
+      </tr>
+    }
+  </data_table.Table>
+}
+
+table heading_above(row: Row) -> Str? {
+  :by_means(:low) => "Found a space, by what they can pay for an hour"
+  :by_door(:hall) => "Found a space, by where they were going"
+  else            => none
+}
