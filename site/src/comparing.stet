@@ -1,5 +1,6 @@
 // Works out the table of plans while it's open. A day takes seconds, so each plan is tried in a
 // worker, which has a copy of that plan and can reach nothing else.
+import browser
 import worker
 import ./plans
 import ./results
@@ -16,6 +17,10 @@ pub live columns = results.columns(plans.compared, @trials)
 pub live untried_count = @columns.count(column => column.trial is none)
 
 pub fn show(is_shown: Bool) { @is_open = is_shown }
+
+pub fn download() {
+  if results.to_csv(@columns) is some(text) { Files.download(File([text], "plans.csv")) }
+}
 
 task try_plans {
   run while @is_open

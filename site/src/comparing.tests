@@ -1,3 +1,4 @@
+import csv
 import test_tabs { BrowserTab, becomes_true, css, wait }
 import ./tab { keep_as, open_town, paint_all, sweep }
 
@@ -137,4 +138,48 @@ test "on a phone, each of eight columns can be brought beside the rows' labels" 
 
     page.click("Back to the town")
   }
+}
+
+test "the finished table is downloaded as a spreadsheet, with its names just as they were typed" {
+  set_time_limit(15m)
+  page = open_town()
+  paint_all(page, "$2")
+  keep_as(page, `Ann's "A", café`)
+  page.click("Compare plans")
+  expect page.is_disabled("Download")
+  expect becomes_true(5s, () => page.is_enabled("Download"))
+  page.click("Download")
+
+  [file] = page.downloads() else panic("there's one download")
+  expect file.name == "plans.csv" and file.body.starts_with("\u{feff}")
+  cells = csv.rows(file.text(), ',')
+  expect cells[0] == ["Plan", "Left alone", `Ann's "A", café`]
+  expect cells[1..].map(row => row.join(" ")) == page.texts(css(".line"))
+  expect cells[1..].map(row => row[2]).join(" | ")
+    == "2% | 1,787 | 0 | 1,137 | 12 | 65 m | $8,603 | 0 | 0% | 100% | 100% | 62% | 61% | 57% | 58% | 62%"
+}
+
+test "the keys alone keep a plan, read across its table, download it and delete the plan" {
+  set_time_limit(15m)
+  page = open_town()
+  page.resize(320, 640)
+  page.press_in("Skip an hour", "tab")
+  for name in ["tab", "s", "p", "1", "enter", "shift+tab", "enter"] { page.press(name) }
+  expect becomes_true(5s, () => page.is_enabled("Download"))
+  expect names(page) == ["Left alone", "sp1"]
+
+  before = page.bounding_box(css(".line:first-child td:last-child"))
+  for name in ["tab", "right"] { page.press(name) }
+  expect page.is_focused(css(".figures"))
+  expect becomes_true(
+    2s,
+    () => page.bounding_box(css(".line:first-child td:last-child")).x < before.x,
+  )
+  for name in ["s", "tab", "enter", "escape"] { page.press(name) }
+  expect page.downloads().size == 1 and page.is_focused("Compare plans")
+  expect page.texts(css(".timekeeper strong")) == ["11:30 am"]
+
+  for _ in 0..5 { page.press("tab") }
+  for name in ["enter", "tab", "enter"] { page.press(name) }
+  expect tab.plan_names(page) == ["Left alone"] and page.is_focused(css(".plans ul"))
 }

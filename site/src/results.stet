@@ -1,4 +1,5 @@
 // What the table of plans says: its rows, its columns and the figure in each cell.
+import csv
 import ./rules/shelf { Named }
 import ./rules/tally
 import ./rules/trial { Door, Means, Share, Trial }
@@ -78,4 +79,21 @@ pub fn columns(compared: [Named], trials: [Trial]) -> List<Column> {
     name: named.name,
     trial: trials.first_where(trial => trial.plan == named.plan),
   })
+}
+
+// Returns the table as a CSV file, or none if it isn't finished. Without the byte-order mark, Excel
+// would garble a name such as "café".
+pub fn to_csv(shown: [Column]) -> Text? {
+  claim (result is none) == shown.any(column => column.trial is none)
+
+  trials = shown.filter_map(column => column.trial)
+  if trials.size < shown.size { return none }
+
+  var sheet = csv.Writer.for_people(',')
+  sheet.write_row([Text(corner)] + shown.map(column => column.name))
+  for row in rows {
+    sheet.write_row([Text(row.label())] + trials.map(trial => row.figure(trial)))
+  }
+
+  "\u{feff}{sheet.take_text()}"
 }

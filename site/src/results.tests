@@ -42,3 +42,10 @@ test "a name that has been given to another plan doesn't keep the old one's figu
   expect columns(compared, [flat])
     == [Column { name: "Flat", trial: none }, Column { name: "Other", trial: flat }]
 }
+
+test "only a finished table is written, and no name in it can run as a formula" {
+  set_time_limit(10m)
+  finished = Column { name: "=1+1", trial: Trial.of(everywhere(:painted(800))) }
+  expect to_csv([finished, Column { name: "Later", trial: none }]) is none
+  expect (to_csv([finished]) else "").replace("\"", "").starts_with("\u{feff}Plan,'=1+1\r\n")
+}

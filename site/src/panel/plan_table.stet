@@ -30,6 +30,7 @@ pub view PlanTable() {
           "The table is finished."
         }
       </p>
+      <button class="primary" disabled={comparing.untried_count > 0} on.click={comparing.download()}>"Download"</button>
     </footer>
   </dialog.Dialog>
 }
