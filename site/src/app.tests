@@ -129,7 +129,7 @@ test "the keys choose a tool, skip an hour and open the help" {
   expect page.texts(css(".timekeeper strong")) == ["12:30 pm"]
   expect page.attribute("Pause", "aria-pressed") == "true"
   page.press("?")
-  expect page.is_visible("Things to try")
+  expect page.is_visible("Things to try") and page.is_visible("Keeping and comparing plans")
   page.click("Back to the town")
   expect not page.is_visible("Things to try")
 }
