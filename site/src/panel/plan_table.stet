@@ -30,7 +30,13 @@ pub view PlanTable() {
           "The table is finished."
         }
       </p>
-      <button class="primary" disabled={comparing.untried_count > 0} on.click={comparing.download()}>"Download"</button>
+      <button
+        class="primary"
+        disabled={comparing.untried_count > 0}
+        on.click={comparing.download()}
+      >
+        "Download"
+      </button>
     </footer>
   </dialog.Dialog>
 }

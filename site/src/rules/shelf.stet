@@ -30,12 +30,25 @@ fn fault_in(name: Str) -> Refusal? {
 pub type Shelf { pub readonly kept: List<Named> = [] }
   claim @kept.size <= 6
   claim every named in @kept { fault_in(named.name) is none }
-  // allow(slow-guard): there are at most six.
   claim every later in 0..@kept.size {
     every earlier in 0..later { not is_same_name(@kept[earlier].name, @kept[later].name) }
   }
 
 pub Shelf is Json
+
+// Saved plans are read by keeping each again, so they meet the same rules as those that are typed.
+pub Shelf is StandIn {
+  fn stand_in(self) -> List<Named> { copy @kept }
+
+  fn from_stand_in(take saved: List<Named>) -> Shelf? {
+    var shelf = Shelf()
+    for named in saved {
+      shelf.keep(named.name, named.plan, false) catch _ { return none }
+    }
+
+    shelf
+  }
+}
 
 pub fn Shelf.new() -> Shelf { Shelf {} }
 
