@@ -76,6 +76,7 @@ pub fn Downtown.step(edit self, now: Tick, arrivals: [Driver]) {
   claim keeps_gardens(old @town, @town)
   claim @errands == old @errands + arrivals.count(Driver.has_errand)
   claim keeps_totals(old @outcomes, @outcomes)
+  claim counts_parkings(old self, self, now)
 
   if now % ticks_per_review == 0 { review_prices(edit @meters, @town) }
   @move_cars(now, arrivals)
@@ -105,6 +106,13 @@ spec fn keeps_totals(before: Outcomes, after: Outcomes) -> Bool {
     and after.walked >= before.walked
     and after.takings >= before.takings
     and (after.parked > before.parked or after.takings == before.takings)
+}
+
+// The count of those who found a space goes up by just the cars that have parked in this tick.
+spec fn counts_parkings(before: Downtown, after: Downtown, now: Tick) -> Bool {
+  after.outcomes.parked - before.outcomes.parked
+    == after.town.cars.count(car => car.has_just_parked(now))
+      - before.town.cars.count(car => car.has_just_parked(now))
 }
 
 // Only the user plants or paves.
@@ -137,11 +145,13 @@ fn Downtown.move_cars(edit self, now: Tick, arrivals: [Driver]) {
   claim keeps_gardens(old @town, @town)
   claim @errands == old @errands + arrivals.count(Driver.has_errand)
   claim keeps_totals(old @outcomes, @outcomes)
+  claim counts_parkings(old self, self, now)
 
   @road.survey(@town.cars)
   @let_in(arrivals)
   for id in 0..@town.cars.size {
     invariant keeps_totals(old @outcomes, @outcomes)
+    invariant counts_parkings(old self, self, now)
 
     @move_car(id, now)
   }
@@ -152,6 +162,7 @@ fn Downtown.move_car(edit self, id: CarId, now: Tick) {
 
   claim is_fair_move(old self, self, id, now)
   claim keeps_totals(old @outcomes, @outcomes)
+  claim counts_parkings(old self, self, now)
 
   match @town.cars[id].stage {
     :driving(_) => @drive(id, now)

@@ -94,6 +94,10 @@ pub fn Car.space(self) -> Space? {
   if @stage is :parked(stay) { stay.space } else { none }
 }
 
+pub fn Car.has_just_parked(self, now: Tick) -> Bool {
+  @stage is :parked(stay) and stay.since == now
+}
+
 pub fn Car.is_searching(self) -> Bool { @stage is :driving(:arriving | :circling) }
 
 pub fn Car.is_pulling_out(self) -> Bool {

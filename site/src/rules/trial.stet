@@ -1,6 +1,5 @@
 // Tries a plan on the first day's drivers, in a downtown of its own, from empty streets to
 // midnight.
-import arrays
 import ./clock { Tick }
 import ./demand { Demand }
 import ./districts
@@ -10,7 +9,7 @@ import ./plan { Plan }
 import ./streets
 import ./study { dawn }
 import ./tally { Census, Outcomes }
-import ./town { Car }
+import ./town { Town }
 
 // What a driver can pay for an hour.
 pub table Means | label: Str {
@@ -64,19 +63,48 @@ pub data Trial {
   driving: Int,
   outcomes: Outcomes,
   looking: Int,
-  by_means: [Share; 3],
-  by_door: [Share; 5],
+  by_means: List<Share>,
+  by_door: List<Share>,
 }
 
 pub fn Trial.of(plan: Plan) -> Trial {
+  spec errands = first_day().flat_map(errands_of)
+  spec ended = result.outcomes
+
+  claim result.plan == plan
+
+  // Each of the day's errands is counted once by how it ended, once by means and once by door.
+  claim ended.parked + ended.found_nothing + ended.priced_out + result.looking == errands.size
+  claim result.by_means.sum(share => share.errands) == errands.size
+  claim result.by_door.sum(share => share.errands) == errands.size
+  claim every means: Means {
+    result.by_means[Int(means)].errands == errands.count(errand => Means.of(errand) == means)
+  }
+
+  claim every door: Door {
+    result.by_door[Int(door)].errands == errands.count(errand => Door.of(errand) == door)
+  }
+
+  // So is each one that found a space.
+  claim result.by_means.sum(share => share.found) == ended.parked
+  claim result.by_door.sum(share => share.found) == ended.parked
+
   var downtown = Downtown(), circling = 0, driving = 0
   var came = List<Errand>(), parked = List<Errand>()
   plan.put_on(edit downtown)
-  for at, arrivals in first_day() {
+  ticks = first_day()
+  for at, arrivals in ticks {
+    invariant came == ticks[..at].flat_map(errands_of) and came.size == downtown.errands
+    invariant parked.size == downtown.outcomes.parked
+    invariant every car in downtown.town.cars {
+      if car.stage is :parked(stay) { stay.since < dawn + at }
+    }
+
     now = dawn + at
+    prove downtown.town.cars.count(car => car.has_just_parked(now)) == 0
     downtown.step(now, arrivals)
-    came.append(arrivals.filter_map(driver => driver.errand))
-    parked.append(downtown.town.cars.filter_map(car => errand_if_just_parked(car, now)))
+    came.append(errands_of(arrivals))
+    parked.append(errands_just_parked(downtown.town, now))
     census = Census.of(downtown.town)
     circling += census.circling
     driving += census.driving()
@@ -88,15 +116,30 @@ pub fn Trial.of(plan: Plan) -> Trial {
     driving,
     outcomes: downtown.outcomes,
     looking: downtown.town.searching() + downtown.waiting.count(Driver.has_errand),
-    by_means: arrays.map(
-      Means.all,
-      means => Share.of(came, parked, errand => Means.of(errand) == means),
-    ),
-    by_door: arrays.map(
-      Door.all,
-      door => Share.of(came, parked, errand => Door.of(errand) == door),
-    ),
+    by_means: shares_by_means(came, parked),
+    by_door: shares_by_door(came, parked),
   }
+}
+
+fn shares_by_means(came: [Errand], parked: [Errand]) -> List<Share> {
+  claim adds_up(result, came, parked)
+
+  proof counts_add_up(came)
+  proof counts_add_up(parked)
+  Means.all.map(means => Share.of(came, parked, errand => Means.of(errand) == means))
+}
+
+fn shares_by_door(came: [Errand], parked: [Errand]) -> List<Share> {
+  claim adds_up(result, came, parked)
+
+  proof counts_add_up(came)
+  proof counts_add_up(parked)
+  Door.all.map(door => Share.of(came, parked, errand => Door.of(errand) == door))
+}
+
+spec fn adds_up(shares: [Share], came: [Errand], parked: [Errand]) -> Bool {
+  shares.sum(share => share.errands) == came.size
+    and shares.sum(share => share.found) == parked.size
 }
 
 // Returns who reaches the edge of town in each tick. They're the running town's own drivers.
@@ -106,6 +149,23 @@ fn first_day() -> List<List<Driver>> {
   ticks
 }
 
-fn errand_if_just_parked(car: Car, now: Tick) -> Errand? {
-  if car.stage is :parked(stay) and stay.since == now { car.driver.errand } else { none }
+fn errands_of(drivers: [Driver]) -> List<Errand> { drivers.filter_map(driver => driver.errand) }
+
+fn errands_just_parked(town: Town, now: Tick) -> List<Errand> {
+  claim result.size == town.cars.count(car => car.has_just_parked(now))
+
+  var errands = List<Errand>()
+  for car in town.cars {
+    if car.has_just_parked(now) and car.driver.errand is some(errand) { errands.push(errand) }
+  }
+
+  errands
+}
+
+// Each errand has just one kind of means, and one door.
+proof fn counts_add_up(errands: [Errand]) {
+  claim Means.all.sum(means => errands.count(errand => Means.of(errand) == means)) == errands.size
+  claim Door.all.sum(door => errands.count(errand => Door.of(errand) == door)) == errands.size
+
+  if errands.size > 0 { counts_add_up(errands[1..]) }
 }
