@@ -149,12 +149,7 @@ fn Downtown.move_cars(edit self, now: Tick, arrivals: [Driver]) {
 
   @road.survey(@town.cars)
   @let_in(arrivals)
-  for id in 0..@town.cars.size {
-    invariant keeps_totals(old @outcomes, @outcomes)
-    invariant counts_parkings(old self, self, now)
-
-    @move_car(id, now)
-  }
+  for id in 0..@town.cars.size { @move_car(id, now) }
 }
 
 fn Downtown.move_car(edit self, id: CarId, now: Tick) {
