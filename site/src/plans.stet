@@ -1,4 +1,5 @@
 // The plans that this browser keeps, and each thing that the user can do with them.
+import browser
 import storage
 import widgets/dialog
 import ./rules/plan { Plan }
@@ -7,9 +8,17 @@ import ./session
 
 live saved = storage.slot("plans", Shelf(), shows_notice: false)
 
+// To a slot, a browser that forbids storage looks just like one with nothing saved.
+var is_forbidden = not may_read_storage()
+
+fn may_read_storage() -> Bool {
+  _ = window.local_storage.get_item("plans") catch _ { return false }
+  true
+}
+
 pub live listed = @saved.value.listed()
 pub live compared = @saved.value.compared(session.report.plan)
-pub live is_unreadable = @saved.is_unreadable
+pub live is_unreadable = @is_forbidden or @saved.is_unreadable
 pub live is_unsaved = @saved.has_failed
 
 // Keeps the map's plan, or fails with a Refusal. Returns false if the user would rather not replace

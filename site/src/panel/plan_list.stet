@@ -19,7 +19,7 @@ pub view PlanList() {
       </p>
     } else if plans.is_unreadable {
       <p class="alert warning" role="alert">
-        "The plans that were saved in this browser couldn't be read. Keeping one starts a new list."
+        "This browser's saved plans couldn't be read. Keeping one starts a new list."
       </p>
     }
     <ul tabindex="-1">
