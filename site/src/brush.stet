@@ -19,6 +19,7 @@ spec fn Brush.painted(
   has_space: fn(Space) -> Bool,
 ) -> Bool {
   after.meters.target == before.meters.target
+    and after.meters.lowest_price == before.meters.lowest_price
     and after.town.cars == before.town.cars
     and after.outcomes == before.outcomes
     and after.waiting == before.waiting

@@ -39,6 +39,7 @@ pub fn World.new(seed: Int) -> World {
 pub fn World.skip(edit self, ticks: Int) {
   claim @study.now == old @study.now + max(ticks, 0)
   claim meters.keeps_settings(old @study.yours.meters, @study.yours.meters)
+  claim meters.respects_lowest_price(old @study.yours.meters, @study.yours.meters)
   claim keeps_gardens(old @study.yours.town, @study.yours.town)
 
   for _ in 0..ticks { @step() }
@@ -47,6 +48,7 @@ pub fn World.skip(edit self, ticks: Int) {
 // The town runs at `rate` times its usual speed for these real seconds.
 pub fn World.advance(edit self, seconds: F64, rate: F64) {
   claim meters.keeps_settings(old @study.yours.meters, @study.yours.meters)
+  claim meters.respects_lowest_price(old @study.yours.meters, @study.yours.meters)
   claim keeps_gardens(old @study.yours.town, @study.yours.town)
 
   @gardens.grow(@study.yours.town.spots, seconds)

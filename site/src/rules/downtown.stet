@@ -4,7 +4,7 @@ import ./choices
 import ./clock { Tick }
 import ./driver { Driver, Errand }
 import ./history { History, Reading }
-import ./meters { Meters, keeps_settings, reviewed_price }
+import ./meters { Meters, keeps_settings, respects_lowest_price, reviewed_price }
 import ./road { Road }
 import ./streets { Lane, pitch }
 import ./tally { Census, Outcomes }
@@ -63,6 +63,7 @@ pub fn Downtown.step(edit self, now: Tick, arrivals: [Driver]) {
     @meters.price(block) <= (old @meters).price(block) or may_rise(old @meters, old @town, block)
   }
 
+  claim respects_lowest_price(old @meters, @meters)
   claim keeps_settings(old @meters, @meters)
 
   // Every ten minutes, and at no other time, each automatic price takes one step.
@@ -129,7 +130,7 @@ spec fn may_rise(meters: Meters, town: Town, block: streets.Block) -> Bool {
 
 spec fn is_reviewed(before: Meters, town: Town, after: Meters) -> Bool {
   every block in 0..streets.block_count {
-    after.price(block) == reviewed_price(before.blocks[block], before.target, town.occupancy(block))
+    after.price(block) == reviewed_price(before.blocks[block], before.target, before.lowest_price, town.occupancy(block))
   }
 }
 

@@ -1,6 +1,7 @@
-fn price_after_review(start: Price, taken: Size, spaces: Size) -> Price {
+fn price_after_review(start: Price, taken: Size, spaces: Size, lowest: LowestPrice = 0) -> Price {
   var meters = Meters()
   meters.target = 75
+  meters.lowest_price = lowest
   meters.paint(3, start)
   meters.automate(3)
   meters.review(3, Occupancy { taken, spaces })
@@ -21,6 +22,18 @@ test "an automatic price stops at nothing and at eight dollars" {
   expect price_after_review(10, 0, 28) == 0
   expect price_after_review(790, 28, 28) == 800
 }
+
+test "a quiet block's price goes down a step at a time, and rests at the lowest price" {
+  expect price_after_review(200, 0, 28, lowest: 100) == 175
+  expect price_after_review(each(125, 110, 100), 0, 28, lowest: 100) == 100
+}
+
+test "a price that's under the lowest falls no further, and rises only on a full block" {
+  expect price_after_review(50, each(0, 17, 21), 28, lowest: 200) == 50
+  expect price_after_review(50, 22, 28, lowest: 200) == 75
+}
+
+expect [-25, 0, 10, 25, 200, 225].filter_map(cents => LowestPrice.of(cents)) == [0, 25, 200]
 
 test "a block that's all gardens keeps its price" { expect price_after_review(100, 0, 0) == 100 }
 

@@ -36,6 +36,7 @@ pub fn Study.new(seed: Int, start: Tick = dawn) -> Study {
 pub fn Study.step(edit self) {
   claim @now == old @now + 1
   claim meters.keeps_settings(old @yours.meters, @yours.meters)
+  claim meters.respects_lowest_price(old @yours.meters, @yours.meters)
   claim keeps_gardens(old @yours.town, @yours.town)
 
   // The same number of errands come to each.
