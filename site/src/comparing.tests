@@ -56,6 +56,32 @@ test "three plans are compared over the same day, and are the same after a reloa
   }
 }
 
+test "a plan that was kept before there was a lowest price is still there, and has it at Free" {
+  set_time_limit(15m)
+  page = open_town()
+
+  // This is just what the page used to save.
+  charges = List.filled(35, Text(`"automatic"`)).join(",")
+  gardens = List.filled(980, Text("false")).join(",")
+  page.store(
+    :local,
+    "plans",
+    `[{"name":"Auto","plan":{"charges":[`
+      + charges
+      + `],"gardens":[`
+      + gardens
+      + `],"target":85}}]`,
+  )
+
+  page.reload()
+  wait(300ms)
+  expect tab.plan_names(page) == ["Left alone", "Auto"] and page.count(css(".plans .alert")) == 0
+  page.click("Put on the map: Auto")
+  expect page.texts(css(".price.automatic")) == List.filled(35, Text("Free"))
+  compare(page)
+  expect names(page) == ["Left alone", "Auto"] and column(page, 2) == auto
+}
+
 test "comparing leaves the running town alone, and the hour doesn't change a plan's figures" {
   set_time_limit(15m)
   page = open_town()

@@ -21,6 +21,12 @@ test "a lower target leaves less circling, and prices more out" {
     .starts_with("10% | 2,416 | 12 | 496 |")
 }
 
+test "a lowest price of 50¢ leaves less circling, and the meters take more" {
+  set_time_limit(10m)
+  expect figures(Plan { ..everywhere(:automatic), lowest_price: 50 })
+    == "8% | 2,559 | 10 | 355 | 12 | 55 m | $6,523 | 0 | 77% | 90% | 99% | 79% | 80% | 97% | 78% | 93%"
+}
+
 test "gardens on the Market's north curb cost a few drivers their space" {
   set_time_limit(10m)
   var planted = left_alone

@@ -2,6 +2,7 @@
 import ../rules/plan { Plan }
 import ../rules/streets
 import ../scene/layout
+import ../words
 import ./tags
 
 // The blocks are drawn small and the gardens thick, so that a single curb still shows.
@@ -47,5 +48,11 @@ fn summary(plan: Plan) -> Text {
   priced = plan.charges.count(charge => charge is :painted(price) and price > 0)
   automatic = plan.charges.count(charge => charge is :automatic)
   gardens = plan.garden_count().with_noun("garden", "gardens")
-  "{priced.with_noun("priced block", "priced blocks")}, {automatic} automatic, {gardens}, target {plan.target}%"
+  lowest = if plan.lowest_price > 0 {
+    ", lowest price {words.price(plan.lowest_price)}"
+  } else {
+    ""
+  }
+
+  "{priced.with_noun("priced block", "priced blocks")}, {automatic} automatic, {gardens}, target {plan.target}%{lowest}"
 }

@@ -130,7 +130,12 @@ spec fn may_rise(meters: Meters, town: Town, block: streets.Block) -> Bool {
 
 spec fn is_reviewed(before: Meters, town: Town, after: Meters) -> Bool {
   every block in 0..streets.block_count {
-    after.price(block) == reviewed_price(before.blocks[block], before.target, before.lowest_price, town.occupancy(block))
+    after.price(block) == reviewed_price(
+      before.blocks[block],
+      before.target,
+      before.lowest_price,
+      town.occupancy(block),
+    )
   }
 }
 

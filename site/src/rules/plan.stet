@@ -2,7 +2,7 @@
 // it, so time alone never changes one.
 import json { Json }
 import ./downtown { Downtown }
-import ./meters { Meter, Percent, Price }
+import ./meters { LowestPrice, Meter, Percent, Price }
 import ./streets { block_count, space_count }
 
 pub type Charge = painted(Price) | automatic
@@ -12,9 +12,14 @@ fn charge_of(meter: Meter) -> Charge {
   if meter.is_automatic { :automatic } else { :painted(meter.price) }
 }
 
-// There's a charge for each block, and `gardens` says of each space whether it's one.
-pub data Plan { charges: List<Charge>, gardens: List<Bool>, target: Percent }
-  where charges.size == block_count and gardens.size == space_count
+// There's a charge for each block, and `gardens` says of each space whether it's one. A plan that
+// was saved before there was a lowest price is read as having it at Free.
+pub data Plan {
+  charges: List<Charge>,
+  gardens: List<Bool>,
+  target: Percent,
+  lowest_price: LowestPrice = 0,
+} where charges.size == block_count and gardens.size == space_count
 
 pub Plan is Json
 
@@ -22,6 +27,7 @@ pub const left_alone = Plan {
   charges: List.filled(block_count, Charge.painted(0)),
   gardens: List.filled(space_count, false),
   target: 85,
+  lowest_price: 0,
 }
 
 pub fn Plan.of(downtown: Downtown) -> Plan {
@@ -31,6 +37,7 @@ pub fn Plan.of(downtown: Downtown) -> Plan {
     charges: downtown.meters.blocks.map(charge_of),
     gardens: downtown.town.spots.map(spot => spot.is_garden),
     target: downtown.meters.target,
+    lowest_price: downtown.meters.lowest_price,
   }
 }
 
@@ -38,6 +45,7 @@ pub fn Plan.garden_count(self) -> Int { @gardens.count(is_garden => is_garden) }
 
 pub spec fn Plan.is_on(self, downtown: Downtown) -> Bool {
   downtown.meters.target == @target
+    and downtown.meters.lowest_price == @lowest_price
     and every block in 0..block_count {
       meter = downtown.meters.blocks[block]
       match @charges[block] {
@@ -58,20 +66,22 @@ pub fn Plan.put_on(self, edit downtown: Downtown) {
     and downtown.errands == (old downtown).errands
     and identical(downtown.history, (old downtown).history)
 
-  // A block that stays automatic keeps its price, and one that becomes automatic starts free.
+  // A block that stays automatic keeps its price, and one that becomes automatic starts at the
+  // plan's lowest price.
   claim every block in 0..block_count {
     before = (old downtown).meters.blocks[block]
     if @charges[block] is :automatic {
-      downtown.meters.price(block) == if before.is_automatic { before.price } else { 0 }
+      downtown.meters.price(block) == if before.is_automatic { before.price } else { @lowest_price }
     }
   }
 
   downtown.meters.target = @target
+  downtown.meters.lowest_price = @lowest_price
   for block, charge in @charges {
     if charge is :painted(price) {
       downtown.meters.paint(block, price)
     } else if not downtown.meters.blocks[block].is_automatic {
-      downtown.meters.paint(block, 0)
+      downtown.meters.paint(block, @lowest_price)
       downtown.meters.automate(block)
     }
   }
