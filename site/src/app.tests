@@ -185,3 +185,23 @@ test "on a touch screen, every tool's button is wholly on the screen" {
     }
   }
 }
+
+test "on a phone, the lowest price is in sight with the target and Paint all, and takes a tap" {
+  set_time_limit(10m)
+  page = open_town(has_touch_screen: true)
+  page.click("Automatic")
+  for (width, height) in [(320, 480), (390, 664)] {
+    page.resize(width, height)
+    page.type("Lowest price", "175")
+    expect not page.overflows_horizontally(css("html"))
+    boxes = page.bounding_boxes(css(".slider b, .settings input, .settings button"))
+    expect boxes.size == 5
+    for box in boxes + page.bounding_boxes(css("canvas")) {
+      expect box.x >= 0.0 and box.x + box.width <= F64(width)
+      expect box.y >= 0.0 and box.y + box.height <= F64(height)
+    }
+
+    page.tap("Lowest price")
+    expect page.texts(css(".slider b")) == ["85% full", "$1"]
+  }
+}

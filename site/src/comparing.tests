@@ -56,6 +56,53 @@ test "three plans are compared over the same day, and are the same after a reloa
   }
 }
 
+test "a lowest price that no block uses makes a different plan, and changes no figure or price" {
+  set_time_limit(15m)
+  page = open_town()
+  page.click("Automatic")
+  page.type("Lowest price", "200")
+  compare(page)
+  expect names(page) == ["Left alone", "On the map"] and column(page, 2) == column(page, 1)
+
+  for button in ["Back to the town", "Price", "50¢"] { page.click(button) }
+  sweep(page, (324.0, 252.0), (324.0, 252.0))
+  page.click("Skip an hour")
+  expect page.texts(css(".price")) == ["50¢"]
+  expect page.texts(css(".tag:has(.price) .landmark")) == ["Market"]
+  past_hour = page.texts(css(".figure"))
+  expect past_hour[0] == "208" and past_hour[4] == "$14"
+}
+
+test "a plan's lowest price is kept, compared and put on the map" {
+  set_time_limit(15m)
+  page = open_town()
+  for brush in ["50¢", "Automatic"] { paint_all(page, brush) }
+  page.type("Lowest price", "50")
+  keep_as(page, "Fifty")
+  for on_the_map in ["50", "0"] {
+    page.click("Automatic")
+    expect page.value("Lowest price") == on_the_map
+    compare(page)
+    expect names(page) == ["Left alone", "Fifty"]
+    expect column(page, 2)
+      == "8% | 2,559 | 10 | 355 | 12 | 55 m | $6,523 | 0 | 77% | 90% | 99% | 79% | 80% | 97% | 78% | 93%"
+    page.reload()
+    wait(300ms)
+  }
+
+  expect page.name_of(css("li:last-child .picture"))
+    == "0 priced blocks, 35 automatic, 0 gardens, target 85%, lowest price 50¢"
+  for button in ["Automatic", "Put on the map: Fifty"] { page.click(button) }
+  expect page.value("Lowest price") == "50"
+  expect page.texts(css(".price.automatic")) == List.filled(35, Text("50¢"))
+  for _ in 0..2 { page.click("Skip an hour") }
+  expect tab.blocks_costing(page, "50¢") == 24 and page.texts(css(".price"))[25] == "$3.50"
+  expect page.texts(css(".key b"))[3] == "445"
+
+  page.click("Put on the map: Left alone")
+  expect page.count(css("dialog")) == 0 and page.value("Lowest price") == "0"
+}
+
 test "a plan that was kept before there was a lowest price is still there, and has it at Free" {
   set_time_limit(15m)
   page = open_town()
@@ -78,6 +125,8 @@ test "a plan that was kept before there was a lowest price is still there, and h
   expect tab.plan_names(page) == ["Left alone", "Auto"] and page.count(css(".plans .alert")) == 0
   page.click("Put on the map: Auto")
   expect page.texts(css(".price.automatic")) == List.filled(35, Text("Free"))
+  page.click("Automatic")
+  expect page.value("Lowest price") == "0"
   compare(page)
   expect names(page) == ["Left alone", "Auto"] and column(page, 2) == auto
 }

@@ -128,6 +128,7 @@ test "if the saved plans can't be read, the page says so, and new ones can be ke
     sound.replace("Mine", "On the map"),
     sound.replace("[false,", "["),
     sound.replace("85", "850"),
+    sound.replace(`"lowest_price":0`, `"lowest_price":225`),
   ] {
     page.store(:local, "plans", damaged)
     page.reload()

@@ -1,7 +1,7 @@
 // The figures that the page shows. They're taken a few times a second, so that they can be read.
 import ./rules/clock { Tick }
 import ./rules/history { History }
-import ./rules/meters { Meter, Occupancy, Percent }
+import ./rules/meters { LowestPrice, Meter, Occupancy, Percent }
 import ./rules/plan { Plan }
 import ./rules/streets
 import ./rules/tally { Census, Outcomes }
@@ -14,6 +14,7 @@ pub data Report {
   meters: List<Meter>,
   occupancies: List<Occupancy>,
   target: Percent,
+  lowest_price: LowestPrice,
   plan: Plan,
   yours: Figures,
   untouched: Figures,
@@ -28,6 +29,7 @@ pub fn Report.of(world: World) -> Report {
     meters: study.yours.meters.blocks,
     occupancies: List.filled_by(streets.block_count, block => study.yours.town.occupancy(block)),
     target: study.yours.meters.target,
+    lowest_price: study.yours.meters.lowest_price,
     plan: Plan.of(study.yours),
     yours: Figures.of(study.yours.history),
     untouched: Figures.of(study.untouched.history),

@@ -3,7 +3,7 @@ import shading { Camera2d, Vec2 }
 import ./brush { Brush }
 import ./report { Report }
 import ./rules/clock
-import ./rules/meters { Percent }
+import ./rules/meters { LowestPrice, Percent }
 import ./rules/plan { Plan }
 import ./rules/study { page_seed }
 import ./world { World }
@@ -57,6 +57,11 @@ pub fn paint_everywhere(brush: Brush) {
 
 pub fn set_target(target: Percent) {
   @world.study.yours.meters.target = target
+  refresh()
+}
+
+pub fn set_lowest_price(lowest: LowestPrice) {
+  @world.study.yours.meters.lowest_price = lowest
   refresh()
 }
 

@@ -98,3 +98,8 @@ pub fn keep_as(tab: BrowserTab, name: Str) {
 }
 
 pub fn plan_names(tab: BrowserTab) -> List<Text> { tab.texts(css(".plans .name")) }
+
+// A block that's free and not automatic has no tag, and isn't counted.
+pub fn blocks_costing(tab: BrowserTab, price: Str) -> Int {
+  tab.texts(css(".price")).count(shown => shown == price)
+}

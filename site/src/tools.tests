@@ -2,7 +2,8 @@ import test_tabs { BrowserTab, css, wait }
 import ./rules/streets { Block, Heading }
 import ./story { Story }
 import ./tab {
-  brightness, color_by, color_of, land, look, open_town, pixel_of, point_to, slide, sweep,
+  blocks_costing, brightness, color_by, color_of, land, look, open_town, pixel_of, point_to, slide,
+  sweep,
 }
 import ./world { World }
 
@@ -60,6 +61,81 @@ test "automatic prices rise at City Hall and stay at nothing in a quiet corner" 
   page.click("Free")
   page.click("Paint all")
   expect page.count(css(".price")) == 0
+}
+
+// Every block is automatic from $2, and an hour has been skipped.
+fn hour_after_two_dollars(lowest: Str) -> BrowserTab {
+  page = open_town()
+  for brush in ["$2", "Automatic"] { tab.paint_all(page, brush) }
+  page.type("Lowest price", lowest)
+  page.click("Skip an hour")
+  page
+}
+
+test "quiet blocks rest at the lowest price, and go on down when it's lowered" {
+  set_time_limit(10m)
+  page = hour_after_two_dollars("100")
+  prices = page.texts(css(".price.automatic"))
+  expect blocks_costing(page, "$1") == 25 and prices.all(price => price.starts_with("$"))
+
+  // These are the Library, the Theater, the Market and City Hall.
+  expect [22, 12, 25, 8].map(block => prices[block]) == ["$1", "$1", "$3", "$3.50"]
+  past_hour = page.texts(css(".figure"))
+  expect past_hour[..3] == ["180", "5", "87"] and past_hour[4] == "$688"
+
+  page.type("Lowest price", "25")
+  expect page.texts(css(".price.automatic")) == prices
+  page.click("Skip an hour")
+  expect blocks_costing(page, "25¢") == 23 and blocks_costing(page, "Free") == 0
+  expect page.texts(css(".price.automatic"))[25] == "$4.50"
+}
+
+test "with the lowest price at Free, quiet blocks slide all the way down" {
+  set_time_limit(10m)
+  page = hour_after_two_dollars("0")
+  past_hour = page.texts(css(".figure"))
+  expect blocks_costing(page, "50¢") == 23
+  expect past_hour[..3] == ["182", "5", "83"] and past_hour[4] == "$685"
+  page.click("Skip an hour")
+  expect blocks_costing(page, "Free") == 23
+}
+
+test "the lowest price lifts no block, whether it's set before or after they're made automatic" {
+  set_time_limit(10m)
+  page = open_town()
+  for brush in ["50¢", "Automatic"] { tab.paint_all(page, brush) }
+  page.type("Lowest price", "200")
+  expect blocks_costing(page, "50¢") == 35
+  for button in ["Price", "Free"] { page.click(button) }
+  sweep(page, (468.0, 324.0), (468.0, 324.0))
+  tab.paint_all(page, "Automatic")
+  expect blocks_costing(page, "50¢") == 34 and blocks_costing(page, "Free") == 1
+
+  // City Hall is full at all six reviews, and the two southern corners are quiet.
+  page.click("Skip an hour")
+  prices = page.texts(css(".price.automatic"))
+  expect [8, 28, 34].map(block => prices[block]) == ["$2", "50¢", "Free"]
+}
+
+test "the keys alone take the lowest price from Free up to $2 and back" {
+  set_time_limit(5m)
+  page = open_town()
+  page.press("2")
+  for _ in 0..30 {
+    if not page.is_focused("Lowest price") { page.press("tab") }
+  }
+
+  steps = ["Free", "25¢", "50¢", "75¢", "$1", "$1.25", "$1.50", "$1.75", "$2"]
+  for (arrow, prices) in [("right", steps.list()), ("left", steps.reversed())] {
+    // The last press is against the slider's end.
+    for price in prices {
+      expect page.texts(css(".slider b")) == ["85% full", price]
+      expect page.attribute("Lowest price", "aria-valuetext") == price
+      page.press(arrow)
+    }
+  }
+
+  expect page.value("Lowest price") == "0"
 }
 
 test "a painted price is still there after the town has run, hurried and skipped an hour" {

@@ -4,8 +4,15 @@
 .swatches { display: flex; gap: 0.35rem; }
 .swatches button { width: 2.9rem; height: 2rem; padding: 0; border-radius: 1rem; color: #1b1020; font-weight: 700; text-align: center; }
 .swatches button[aria-pressed="true"] { box-shadow: 0 0 0 2px var(--panel), 0 0 0 4px white; }
-.target { display: flex; align-items: center; gap: 0.7rem; white-space: nowrap; }
-.target input { width: 9rem; }
+
+/* A label goes over its slider, so that both fit beside "Paint all" and neither moves as it's dragged. */
+.slider { display: grid; gap: 0; width: 9rem; font-size: 0.92rem; line-height: 1; white-space: nowrap; }
+.slider input { width: 100%; }
+
+/* The sliders take no more height than a button, so the map stays still when their tool is chosen. */
+@media (min-width: 761px) {
+  .slider { margin-block: -0.25rem; }
+}
 
 @media (max-width: 760px) {
   .toolbar { padding-inline: 0.6rem; border-bottom: 1px solid var(--line); }

@@ -21,7 +21,10 @@ pub view Toolbar() {
     <div class="settings">
       match tools.tool {
         :price => <Swatches/>
-        :automatic => <Target/>
+        :automatic => {
+          <Target/>
+          <Lowest/>
+        }
         :garden => <Planting/>
         :follow => <FindButton/>
       }
@@ -59,7 +62,7 @@ view Swatches() {
 }
 
 view Target() {
-  <label class="target">
+  <label class="slider">
     <span>"Target " <b>"{session.report.target}% full"</b></span>
     <input
       type="range"
@@ -69,6 +72,24 @@ view Target() {
       step="5"
       value={session.report.target}
       on.input={session.set_target(value)}
+    />
+  </label>
+}
+
+view Lowest() {
+  shown = words.price(session.report.lowest_price)
+
+  <label class="slider">
+    <span>"Lowest price " <b>{shown}</b></span>
+    <input
+      type="range"
+      aria-label="Lowest price"
+      aria-valuetext={shown}
+      min="0"
+      max="200"
+      step="25"
+      value={session.report.lowest_price}
+      on.input={session.set_lowest_price(value)}
     />
   </label>
 }
