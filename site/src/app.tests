@@ -130,6 +130,7 @@ test "the keys choose a tool, skip an hour and open the help" {
   expect page.attribute("Pause", "aria-pressed") == "true"
   page.press("?")
   expect page.is_visible("Things to try") and page.is_visible("Keeping and comparing plans")
+  expect page.has_text(css(".help"), "rests at the town's lowest price")
   page.click("Back to the town")
   expect not page.is_visible("Things to try")
 }

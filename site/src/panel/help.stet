@@ -24,9 +24,16 @@ pub view Help() {
       <li>"Plant a street from end to end. Can prices make up for the lost spaces?"</li>
       <li>"Get ready for the Theater's crowd, which comes at about seven."</li>
     </ul>
+    <h3>"The lowest price"</h3>
+    <p>
+      "A quiet automatic block goes down 25¢ every ten minutes, and rests at the town's lowest price. Set that beside the target, from Free to $2. It has no effect on other blocks, or on the downtown that's left alone."
+    </p>
+    <p>
+      "It stops a fall, but lifts nothing: a block that's already cheaper stays so until it's fuller than the target. To keep blocks from starting under it, paint at least that price before you make them automatic. When a plan makes a block automatic, on the map or in the table, it starts at that plan's lowest price."
+    </p>
     <h3>"Keeping and comparing plans"</h3>
     <p>
-      "A plan is your painted prices, your automatic blocks, your gardens and the target, but not what an automatic price has reached. Under Plans, at the foot of the panel, name the map's plan and press “Keep this plan”. This browser keeps up to six. In their pictures, prices have the map's colors, automatic blocks are dashed and gardens are green. “Put on the map” brings one back, while the clock and the cars go on."
+      "A plan is your painted prices, your automatic blocks, your gardens, the target and the lowest price, but not what an automatic price has reached. Under Plans, at the foot of the panel, name the map's plan and press “Keep this plan”. This browser keeps up to six. In their pictures, prices have the map's colors, automatic blocks are dashed and gardens are green. “Put on the map” brings one back, while the clock and the cars go on."
     </p>
     <p>
       "“Compare plans” tries each one on the same drivers, from empty streets at 7 am to midnight, and leaves your town as it is. Circling is the share of all the time spent driving. The last eight rows show who found a space, out of all who set out, even those who never got into town. It's one made-up day, so a point either way may be luck. “Download” saves the table for a spreadsheet."
