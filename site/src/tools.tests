@@ -100,6 +100,22 @@ test "with the lowest price at Free, quiet blocks slide all the way down" {
   expect blocks_costing(page, "Free") == 23
 }
 
+test "free blocks that are made automatic start at the lowest price" {
+  set_time_limit(10m)
+  page = open_town()
+  page.click("Automatic")
+  page.type("Lowest price", "100")
+  page.click("Paint all")
+  expect page.texts(css(".price.automatic")) == List.filled(35, Text("$1"))
+
+  page.click("Skip an hour")
+  prices = page.texts(css(".price.automatic"))
+  expect blocks_costing(page, "$1") == 25 and prices.all(price => price.starts_with("$"))
+  expect (prices[25], prices[8]) == ("$2.50", "$2.50")
+  past_hour = page.texts(css(".figure"))
+  expect past_hour[..3] == ["201", "6", "49"] and past_hour[4] == "$497"
+}
+
 test "the lowest price lifts no block, whether it's set before or after they're made automatic" {
   set_time_limit(10m)
   page = open_town()
