@@ -2,7 +2,7 @@
 import shading { Camera2d, Vec2, vec2, white }
 import ./camera
 import ./rules/downtown { Downtown }
-import ./rules/meters { Meter, Price }
+import ./rules/meters { Meter, Price, automated }
 import ./rules/streets { Block, Heading, Space }
 import ./scene/layout
 import ./scene/marks { Mark }
@@ -27,7 +27,7 @@ spec fn Brush.painted(
       meter = before.meters.blocks[block]
       after.meters.blocks[block] == match self {
         :price(price) if has_block(block) => Meter { price, is_automatic: false }
-        :automatic if has_block(block) => Meter { price: meter.price, is_automatic: true }
+        :automatic if has_block(block) => automated(meter, before.meters.lowest_price)
         else => meter
       }
     }

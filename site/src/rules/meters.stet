@@ -37,8 +37,22 @@ pub fn Meters.paint(edit self, block: Block, price: Price) {
   @blocks[block] = Meter { price }
 }
 
+// The price at which a block becomes automatic is a start, and not a rise.
+pub spec fn automated(meter: Meter, lowest: LowestPrice) -> Meter {
+  if meter.is_automatic { return meter }
+  Meter { price: max(meter.price, lowest), is_automatic: true }
+}
+
+// This is the only way for a block to become automatic.
 pub fn Meters.automate(edit self, block: Block) {
-  claim @blocks[block] == Meter { price: old @price(block), is_automatic: true }
+  spec before = (old @blocks)[block]
+
+  claim @blocks[block] == automated(before, old @lowest_price)
+
+  // No block starts under the lowest price, and none that's automatic already is lifted.
+  claim before.is_automatic or @price(block) >= @lowest_price
+  claim if before.is_automatic { @price(block) == before.price }
+
   claim every other in 0..block_count { other == block or @blocks[other] == (old @blocks)[other] }
   claim @target == old @target and @lowest_price == old @lowest_price
 
