@@ -7,7 +7,7 @@ import ./session
 
 pub table Tool | label: Str  | hint: Str {
   price        | "Price"     | "Drag over blocks to paint this hourly price on their curbs."
-  automatic    | "Automatic" | "Drag over blocks. Every ten minutes, each goes up 25¢ if it's over the target, or down if it's well under. The lowest price only stops a fall."
+  automatic    | "Automatic" | "Drag over blocks. Every ten minutes, each goes up 25¢ if it's over the target, or down if it's well under. None starts under the lowest price."
   garden       | "Garden"    | "Drag along a curb. Each of its spaces is planted once its last car has left."
   follow       | "Follow"    | "Click a car to see only what its driver has seen. Drag to move the map."
 }

@@ -116,7 +116,7 @@ test "free blocks that are made automatic start at the lowest price" {
   expect past_hour[..3] == ["201", "6", "49"] and past_hour[4] == "$497"
 }
 
-test "the lowest price lifts no block, whether it's set before or after they're made automatic" {
+test "neither the lowest price nor the Automatic tool lifts a block that's automatic already" {
   set_time_limit(10m)
   page = open_town()
   for brush in ["50¢", "Automatic"] { tab.paint_all(page, brush) }
@@ -125,12 +125,12 @@ test "the lowest price lifts no block, whether it's set before or after they're 
   for button in ["Price", "Free"] { page.click(button) }
   sweep(page, (468.0, 324.0), (468.0, 324.0))
   tab.paint_all(page, "Automatic")
-  expect blocks_costing(page, "50¢") == 34 and blocks_costing(page, "Free") == 1
+  expect blocks_costing(page, "50¢") == 34 and blocks_costing(page, "$2") == 1
 
   // City Hall is full at all six reviews, and the two southern corners are quiet.
   page.click("Skip an hour")
   prices = page.texts(css(".price.automatic"))
-  expect [8, 28, 34].map(block => prices[block]) == ["$2", "50¢", "Free"]
+  expect [8, 28, 34].map(block => prices[block]) == ["$2", "50¢", "$2"]
 }
 
 test "the keys alone take the lowest price from Free up to $2 and back" {

@@ -29,7 +29,7 @@ pub view Help() {
       "A quiet automatic block goes down 25¢ every ten minutes, and rests at the town's lowest price. Set that beside the target, from Free to $2. It has no effect on other blocks, or on the downtown that's left alone."
     </p>
     <p>
-      "It stops a fall, but lifts nothing: a block that's already cheaper stays so until it's fuller than the target. To keep blocks from starting under it, paint at least that price before you make them automatic. When a plan makes a block automatic, on the map or in the table, it starts at that plan's lowest price."
+      "The Automatic tool starts a block at its painted price or the lowest price, whichever is more. When a plan makes a block automatic, on the map or in the table, it starts at that plan's lowest price. But a block that's already automatic is never lifted: if it's cheaper, it stays so until it's fuller than the target. To start it afresh, paint it Free and make it automatic again."
     </p>
     <h3>"Keeping and comparing plans"</h3>
     <p>

@@ -56,7 +56,8 @@ pub fn Meters.automate(edit self, block: Block) {
   claim every other in 0..block_count { other == block or @blocks[other] == (old @blocks)[other] }
   claim @target == old @target and @lowest_price == old @lowest_price
 
-  @blocks[block].is_automatic = true
+  if @blocks[block].is_automatic { return }
+  @blocks[block] = Meter { price: max(@price(block), @lowest_price), is_automatic: true }
 }
 
 // Time alone changes nothing that the user has set: the target, the lowest price, which blocks are

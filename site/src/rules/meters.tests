@@ -1,9 +1,9 @@
 fn price_after_review(start: Price, taken: Size, spaces: Size, lowest: LowestPrice = 0) -> Price {
   var meters = Meters()
   meters.target = 75
-  meters.lowest_price = lowest
   meters.paint(3, start)
   meters.automate(3)
+  meters.lowest_price = lowest
   meters.review(3, Occupancy { taken, spaces })
   meters.price(3)
 }

@@ -56,13 +56,13 @@ test "a target that no block uses, and a price under gardens, are still part of 
 test "a plan starts a block at its lowest price only if the block becomes automatic" {
   var downtown = Downtown(), dear = Plan { ..everywhere(:automatic), lowest_price: 100 }
   dear.charges[0] = :painted(50)
-  downtown.meters.lowest_price = 200
   downtown.meters.paint(city_hall, 800)
   for (block, price) in [(library, 25), (market, 300)] {
     downtown.meters.paint(block, price)
     downtown.meters.automate(block)
   }
 
+  downtown.meters.lowest_price = 200
   dear.put_on(edit downtown)
   expect Plan.of(downtown) == dear
   expect [0, 1, city_hall, library, market].map(block => downtown.meters.price(block))
