@@ -11,9 +11,9 @@
 }
 
 body { background: var(--backdrop); font-variant-numeric: tabular-nums; }
-main { display: grid; grid-template: "panel map" 1fr "panel tools" auto / 21rem minmax(0, 1fr); height: 100dvh; background: var(--backdrop); }
+main { display: grid; grid-template: "panel map" 1fr "panel tools" auto "panel notice" auto / 21rem minmax(0, 1fr); height: 100dvh; background: var(--backdrop); }
 
 /* A finger on the map can't scroll the page, so the map always leaves room for the tools. */
 @media (max-width: 760px) {
-  main { grid-template: "map" min(82vw, 100svh - 9rem) "tools" auto "panel" auto / minmax(0, 1fr); height: auto; }
+  main { grid-template: "map" min(82vw, 100svh - 9rem) "tools" auto "notice" auto "panel" auto / minmax(0, 1fr); height: auto; }
 }

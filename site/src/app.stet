@@ -8,12 +8,14 @@ import ./panel/help { Help }
 import ./panel/panel { Panel }
 import ./panel/plan_table { PlanTable }
 import ./panel/toolbar { Toolbar }
+import ./panel/under_lowest { UnderLowest }
 
 view Page() {
   <main class="dark" on.keydown={commands.press(event)}>
     <Panel/>
     <TownMap/>
     <Toolbar/>
+    <UnderLowest/>
     if commands.shows_help { <Help/> }
     if comparing.is_open { <PlanTable/> }
     <dialog.ConfirmDialog/>

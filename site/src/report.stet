@@ -15,6 +15,7 @@ pub data Report {
   occupancies: List<Occupancy>,
   target: Percent,
   lowest_price: LowestPrice,
+  under_lowest: Int,
   plan: Plan,
   yours: Figures,
   untouched: Figures,
@@ -30,6 +31,7 @@ pub fn Report.of(world: World) -> Report {
     occupancies: List.filled_by(streets.block_count, block => study.yours.town.occupancy(block)),
     target: study.yours.meters.target,
     lowest_price: study.yours.meters.lowest_price,
+    under_lowest: study.yours.meters.count_under_lowest(),
     plan: Plan.of(study.yours),
     yours: Figures.of(study.yours.history),
     untouched: Figures.of(study.untouched.history),

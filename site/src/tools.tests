@@ -107,6 +107,7 @@ test "free blocks that are made automatic start at the lowest price" {
   page.type("Lowest price", "100")
   page.click("Paint all")
   expect page.texts(css(".price.automatic")) == List.filled(35, Text("$1"))
+  expect page.count(css(".under-lowest p")) == 0
 
   page.click("Skip an hour")
   prices = page.texts(css(".price.automatic"))

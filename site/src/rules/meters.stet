@@ -28,6 +28,11 @@ pub fn Meters.new() -> Meters { Meters { blocks: List.filled(block_count, Meter 
 
 pub fn Meters.price(self, block: Block) -> Price { @blocks[block].price }
 
+// These blocks were automatic already when the lowest price was raised above them.
+pub fn Meters.count_under_lowest(self) -> Int {
+  @blocks.count(meter => meter.is_automatic and meter.price < @lowest_price)
+}
+
 // A painted price stays as it is until the block is painted again.
 pub fn Meters.paint(edit self, block: Block, price: Price) {
   claim @blocks[block] == Meter { price, is_automatic: false }
