@@ -1,5 +1,5 @@
 import test_tabs { BrowserTab, css, wait }
-import ./tab { brightness, color_of, land, look, open_town, point_to, slide, sweep }
+import ./tab { brightness, color_of, keep_as, land, look, open_town, point_to, slide, sweep }
 
 with test_tabs
 
@@ -119,6 +119,59 @@ test "a finger's stroke is kept, unless a second lands within 0.3 seconds and ma
       expect page.is_disabled("Zoom out") == (end is not :pinched)
       is_pinch = end is :pinched and time_down <= 300ms
       expect changed_columns(page) == if is_pinch { [] } else { [1, 2, 3] }
+    }
+  }
+}
+
+// ## Fingers that aren't on the canvas
+//
+// Places here are pixels from the window's top left corner.
+
+// Every block is automatic, and the $2 brush is in hand.
+fn open_phone() -> BrowserTab {
+  page = open_town(has_touch_screen: true)
+  page.resize(390, 844)
+  for button in ["Automatic", "Paint all", "Price"] { page.click(button) }
+  wait(200ms)
+  page
+}
+
+fn touch(page: BrowserTab, finger: Int, at: (F64, F64)) {
+  page.finger_down(css("main"), at.0, at.1, finger: finger)
+}
+
+fn drag(page: BrowserTab, finger: Int, to: (F64, F64)) {
+  page.finger_move(css("main"), to.0, to.1, finger: finger)
+}
+
+// A change to any price, garden or automatic block would make the map's plan a different one.
+fn is_as_kept(page: BrowserTab) -> Bool {
+  page.texts(css("li[aria-current=true] .name")) == ["Kept"]
+}
+
+test "a pinch with a finger on Zoom out zooms, and none with a finger under the map paints" {
+  set_time_limit(10m)
+  page = open_phone()
+  keep_as(page, "Kept")
+  for tool in ["Price", "Garden"] {
+    for (other, is_on_the_map) in [((330.0, 290.0), true), ((330.0, 325.0), false)] {
+      for is_first in [false, true] {
+        page.click(tool)
+        page.press_in(css("canvas"), "0")
+        page.scroll_by(css("h1"), 0.0, -2000.0)
+        places = [(1, (230.0, 220.0)), (2, other)]
+        for (finger, at) in if is_first { places.reversed() } else { places.list() } {
+          touch(page, finger, at)
+          wait(50ms)
+        }
+
+        drag(page, 1, (150.0, 170.0))
+        drag(page, 2, (350.0, other.1 + 10.0))
+        for finger in [1, 2] { page.finger_up(finger: finger) }
+        wait(500ms)
+        expect page.count(css(".price.automatic")) == 35 and is_as_kept(page)
+        if is_on_the_map { expect page.is_enabled("Zoom out") }
+      }
     }
   }
 }
