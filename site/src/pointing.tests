@@ -175,3 +175,94 @@ test "a pinch with a finger on Zoom out zooms, and none with a finger under the 
     }
   }
 }
+
+// Returns the middle of each control that's in the window, and a place beside it.
+fn landing_places(page: BrowserTab) -> List<(F64, F64)> {
+  page.bounding_boxes(css("button, input"))
+    .filter(box => box.y + box.height < 844.0)
+    .flat_map(box => [box.width / 2.0, -2.0].map(x => (box.x + x, box.y + box.height / 2.0)))
+}
+
+test "a pinch changes no plan wherever its other finger lands, and zooms if that's on the map" {
+  set_time_limit(15m)
+  page = open_phone()
+  keep_as(page, "Kept")
+  page.scroll_by(css("h1"), 0.0, -2000.0)
+  map = page.bounding_box(css("canvas"))
+  for k, other in landing_places(page) {
+    // Either finger may be the first to land, and the first to lift.
+    places = [(1, (150.0, 150.0)), (2, other)]
+    (first, second) = (places[k / 2 % 2], places[1 - k / 2 % 2])
+    touch(page, first.0, first.1)
+    wait(if k % 3 == 0 { 299ms } else { 0ms })
+    touch(page, second.0, second.1)
+    drag(page, 1, (50.0, 50.0))
+    drag(page, 2, (other.0 + 15.0, other.1))
+    page.finger_up(finger: 1 + k / 4 % 2)
+    drag(page, 2 - k / 4 % 2, (200.0, other.1))
+    page.finger_up(finger: 2 - k / 4 % 2)
+    wait(400ms)
+    expect (other, is_as_kept(page)) == (other, true)
+    expect (other, page.is_enabled("Zoom out")) == (other, other.1 < map.height)
+    page.press_in(css("canvas"), "0")
+  }
+}
+
+test "a pinch paints nothing until both fingers have lifted, even by a tap" {
+  set_time_limit(5m)
+  page = open_phone()
+  touch(page, 1, (150.0, 150.0))
+  page.finger_down("Paint all", 20.0, 20.0, finger: 2)
+  page.finger_up()
+  wait(1s)
+  touch(page, 1, (150.0, 150.0))
+  drag(page, 1, (250.0, 150.0))
+  page.finger_up()
+  touch(page, 1, (50.0, 50.0))
+  page.finger_up()
+  page.finger_up(finger: 2)
+  wait(400ms)
+  expect page.count(css(".price.automatic")) == 35
+
+  touch(page, 1, (50.0, 50.0))
+  page.finger_up()
+  expect page.count(css(".price.automatic")) == 34
+}
+
+test "a finger that has begun to scroll the page still makes a pinch, until it lifts" {
+  set_time_limit(5m)
+  page = open_phone()
+  touch(page, 2, (200.0, 700.0))
+  drag(page, 2, (200.0, 660.0))
+  for (is_scrolling, left) in [(true, 35), (false, 32)] {
+    land(page, 36.0, 324.0)
+    slide(page, 180.0, 324.0)
+    page.finger_up()
+    if is_scrolling { page.finger_up(finger: 2) }
+    expect page.count(css(".price.automatic")) == left
+  }
+}
+
+test "a tap on Zoom in only zooms, and one finger paints while a thumb rests on the panel" {
+  set_time_limit(5m)
+  page = open_phone()
+  page.tap("Zoom in")
+  wait(400ms)
+  expect page.is_enabled("Zoom out") and page.count(css(".price.automatic")) == 35
+  page.tap("Zoom out")
+  expect page.is_disabled("Zoom out")
+
+  page.finger_down(css("h1"), 20.0, 10.0, finger: 3)
+  wait(1s)
+  for (y, left) in [(36.0, 32), (108.0, 29)] {
+    land(page, 36.0, y)
+    slide(page, 180.0, y)
+    page.finger_up()
+    expect page.count(css(".price.automatic")) == left
+
+    // The thumb is no part of this pinch, so the next stroke needn't wait for it to lift.
+    land(page, 36.0, 180.0)
+    land(page, 180.0, 180.0, finger: 2)
+    for finger in [1, 2] { page.finger_up(finger: finger) }
+  }
+}
