@@ -9,9 +9,15 @@ import ./panel/panel { Panel }
 import ./panel/plan_table { PlanTable }
 import ./panel/toolbar { Toolbar }
 import ./panel/under_lowest { UnderLowest }
+import ./pointing
 
 view Page() {
-  <main class="dark" on.keydown={commands.press(event)}>
+  <main
+    class="dark"
+    on.keydown={commands.press(event)}
+    on.pointerdown={pointing.land_finger(event)}
+    on.pointerup={pointing.lift_finger(event)}
+  >
     <Panel/>
     <TownMap/>
     <Toolbar/>

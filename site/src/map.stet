@@ -67,12 +67,26 @@ pub view TownMap() {
     ></canvas>
     if @has_gpu == true {
       <Tags camera={@shown} pointed_at={@pointed_at}/>
-      <buttons.Buttons
-        can_zoom_in={pointing.camera.can_zoom_in()}
-        can_zoom_out={pointing.camera.can_zoom_out()}
-        on.zoom={pointing.zoom_by(value)}
-      />
+      <ZoomButtons/>
     }
     if @has_gpu == false { <p class="alert">"This page needs WebGPU."</p> }
+  </div>
+}
+
+// A finger on these is on the map too. Their frame is just the canvas's, so it has the same pixels.
+view ZoomButtons() {
+  <div
+    class="zoom"
+    on.pointerdown={if event.touch { pointing.touch_button(event) }}
+    on.pointermove={if event.touch { pointing.move(event) }}
+    on.pointerup={if event.touch { pointing.lift(event) }}
+    on.pointercancel={if event.touch { pointing.cancel(event) }}
+    on.pointerleave={pointing.leave()}
+  >
+    <buttons.Buttons
+      can_zoom_in={pointing.camera.can_zoom_in()}
+      can_zoom_out={pointing.camera.can_zoom_out()}
+      on.zoom={pointing.zoom_by(value)}
+    />
   </div>
 }

@@ -1,9 +1,11 @@
 // What the pointer, the wheel and the keys do on the map. One finger, the main button or Enter uses
 // the tool. Two fingers, another button or the wheel move the camera.
+import browser
 import shading { Camera2d, Vec2, vec2, white }
 import extra/gestures
 import ./brush { Brush }
 import ./camera { Camera, is_in_sight }
+import ./fingers { Fingers, pinch_time }
 import ./scene/layout
 import ./scene/marks { Mark }
 import ./session
@@ -47,8 +49,13 @@ pub fn press(event: PointerEvent) {
   point(event)
   @pointers.press(event)
   @is_panning = event.button != 0 or @pointers.count() > 1
-  if makes_pinch(event) { @held = none } else { paint_held() }
-  if event.touch and not @is_panning { hold_back(event.time_stamp) }
+  if event.touch and not @is_panning { hold_back() }
+}
+
+// A finger on the map's buttons can move the camera, but never uses the tool.
+pub fn touch_button(event: PointerEvent) {
+  @pointers.press(event)
+  @is_panning = true
 }
 
 pub fn move(event: PointerEvent) {
@@ -86,21 +93,42 @@ pub fn turn_wheel(event: PointerEvent) {
 
 // ## Telling a stroke from a pinch
 
-// A second finger that lands this soon after the first makes a pinch. Until then the first one's
-// strokes are held back, and not painted and undone, since drivers would act on them meanwhile.
-const pinch_time = 300ms
+var fingers = Fingers()
+
+// These two hear the whole page. On the map they come after `press` and `lift`.
+pub fn land_finger(event: PointerEvent) {
+  if not event.touch { return }
+  @fingers.land(event.id, event.time_stamp)
+  if @fingers.are_pinching() {
+    @held = none
+    @is_panning = true
+  }
+}
+
+pub fn lift_finger(event: PointerEvent) { @fingers.lift(event.id) }
+
+// A finger that has begun to scroll the page is still down, but its pointer will never lift. It's
+// forgotten once the screen is clear.
+task forget_fingers {
+  window.on_touchend(event => forget_if_clear(event))
+  window.on_touchcancel(event => forget_if_clear(event))
+  await until false
+}
+
+fn forget_if_clear(event: TouchEvent) {
+  if event.touches.is_empty() { @fingers = Fingers() }
+}
 
 data Stroke { brush: Brush, from: Vec2, to: Vec2, shown: Camera2d }
 
-// `landed` is the time stamp of the first finger's press.
-data Held { landed: F64, strokes: List<Stroke> = [] }
+// While a second finger could still make a pinch, the first one's strokes are held back, and not
+// painted and undone, since drivers would act on them meanwhile.
+var held: List<Stroke>? = none
 
-var held: Held? = none
-
-action hold_back(landed: F64) {
+action hold_back() {
   restart if running
 
-  @held = Held { landed }
+  @held = []
   await sleep(pinch_time)
 
   // A busy page may not yet have heard of a finger that landed in time. It will by its next frame.
@@ -108,13 +136,9 @@ action hold_back(landed: F64) {
   paint_held()
 }
 
-fn makes_pinch(press: PointerEvent) -> Bool {
-  @held is some(held) and press.time_stamp - held.landed <= F64(pinch_time.ms())
-}
-
 fn paint(stroke: Stroke) {
   if edit @held is some(held) {
-    held.strokes.push(stroke)
+    held.push(stroke)
   } else {
     session.paint(stroke.brush, stroke.from, stroke.to, stroke.shown)
   }
@@ -122,7 +146,7 @@ fn paint(stroke: Stroke) {
 
 fn paint_held() {
   released = @held.take() else return
-  for stroke in released.strokes { paint(stroke) }
+  for stroke in released { paint(stroke) }
 }
 
 // ## The keys
