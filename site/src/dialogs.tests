@@ -1,5 +1,5 @@
 import test_tabs { BrowserTab, css, wait }
-import ./tab { open_town }
+import ./tab { keep_as, open_town, point_to }
 
 with test_tabs
 
@@ -34,4 +34,96 @@ test "a double click on Put it there leaves exactly that plan on the map" {
   wait(150ms)
   click_at(page, :mouse, spot)
   expect page.count(css(".price")) == 0
+}
+
+// The page's words and controls, which has every price and says whether the map's plan is listed.
+fn state_of(page: BrowserTab) -> List<Text> {
+  page.hover(css("h1"))
+  [page.screen()] + page.texts(css(".automatic")) + page.texts(css("[aria-current=true] .name"))
+}
+
+// Returns the page after each way of closing a dialog by a button.
+fn close_each_dialog(hand: Hand, clicks: Int) -> List<List<Text>> {
+  page = open_town(has_touch_screen: hand is :finger)
+  page.store(:local, "plans", none)
+  keep_as(page, "Mine")
+  [
+    ("How it works", "Back to the town"),
+    ("Compare plans", "Back to the town"),
+    ("Put on the map: Mine", "Cancel"),
+    ("Put on the map: Mine", "Put it there"),
+    ("Keep this plan", "Replace"),
+    ("Delete Mine", "Delete"),
+  ].map(((opener, closer)) => {
+    for button in ["Automatic", "Paint all", "Price"] { page.click(button) }
+    page.type("Plan's name", "Mine")
+    page.click(opener)
+    spot = middle_of(page, closer)
+    for _ in 0..clicks {
+      click_at(page, hand, spot)
+      wait(150ms)
+    }
+
+    wait(500ms)
+    state_of(page)
+  })
+}
+
+test "a double click or tap on any dialog's button does only what a single one does" {
+  set_time_limit(15m)
+  hand = each(Hand.mouse, :finger)
+  expect close_each_dialog(hand, 2) == close_each_dialog(hand, 1)
+}
+
+// A click outside the help closes it, and in so tall a window that can be over any kind of control.
+test "the click after one that closes a dialog does nothing to the control behind it" {
+  set_time_limit(10m)
+  hand = each(Hand.mouse, :finger)
+  page = open_town(has_touch_screen: hand is :finger)
+  page.resize(1200, 1700)
+  page.click("Automatic")
+  wait(200ms)
+  before = state_of(page)
+  for control in ["Paint all", "Lowest price", "Garden", "Zoom in", "Skip an hour", "Plan's name"] {
+    spot = middle_of(page, control)
+    page.press_in("How it works", "enter")
+    click_at(page, hand, spot)
+    expect (control, page.count(css("dialog"))) == (control, 0)
+    click_at(page, hand, spot)
+    expect state_of(page) == before and page.is_focused("How it works")
+    wait(600ms)
+  }
+}
+
+test "only a click within half a second and 20 pixels of the closing one is ignored" {
+  set_time_limit(10m)
+  hand = each(Hand.mouse, :finger)
+  page = open_town(has_touch_screen: hand is :finger)
+  for (time, east, south, painted) in [
+    (499ms, 11.0, 15.0, 0),
+    (501ms, 0.0, 0.0, 1),
+    (0ms, 15.0, 15.0, 1),
+    (0ms, -300.0, -250.0, 1),
+  ] {
+    for button in ["Paint all", "Put on the map: Left alone"] { page.click(button) }
+    spot = middle_of(page, "Put it there")
+    click_at(page, hand, spot)
+    wait(time)
+    click_at(page, hand, (spot.0 + east, spot.1 + south))
+    expect page.count(css(".price")) == painted
+  }
+}
+
+test "an ignored press drags no paint however long it's held, and the keys still work" {
+  set_time_limit(5m)
+  page = open_town()
+  for button in ["Paint all", "Put on the map: Left alone"] { page.click(button) }
+  click_at(page, :mouse, middle_of(page, "Put it there"))
+  page.pointer_down()
+  wait(1s)
+  point_to(page, 36.0, 36.0)
+  page.pointer_up()
+  expect page.count(css(".price")) == 0
+  page.press_in("Paint all", "enter")
+  expect page.count(css(".price")) == 35
 }
