@@ -3,6 +3,7 @@ import widgets/dialog
 import widgets/tooltips
 import ./commands
 import ./comparing
+import ./dialogs
 import ./map { TownMap }
 import ./panel/help { Help }
 import ./panel/panel { Panel }
@@ -15,8 +16,14 @@ view Page() {
   <main
     class="dark"
     on.keydown={commands.press(event)}
-    on.pointerdown={pointing.land_finger(event)}
-    on.pointerup={pointing.lift_finger(event)}
+    on.pointerdown={
+      pointing.land_finger(event)
+      dialogs.press(event)
+    }
+    on.pointerup={
+      pointing.lift_finger(event)
+      dialogs.lift(event)
+    }
   >
     <Panel/>
     <TownMap/>

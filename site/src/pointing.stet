@@ -5,6 +5,7 @@ import shading { Camera2d, Vec2, vec2, white }
 import extra/gestures
 import ./brush { Brush }
 import ./camera { Camera, is_in_sight }
+import ./dialogs
 import ./fingers { Fingers, pinch_time }
 import ./scene/layout
 import ./scene/marks { Mark }
@@ -46,6 +47,7 @@ fn point(event: PointerEvent) {
 }
 
 pub fn press(event: PointerEvent) {
+  if dialogs.is_second_half(event) { return }
   point(event)
   @pointers.press(event)
   @is_panning = event.button != 0 or @pointers.count() > 1
@@ -54,6 +56,7 @@ pub fn press(event: PointerEvent) {
 
 // A finger on the map's buttons can move the camera, but never uses the tool.
 pub fn touch_button(event: PointerEvent) {
+  if dialogs.is_second_half(event) { return }
   @pointers.press(event)
   @is_panning = true
 }
