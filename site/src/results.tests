@@ -55,3 +55,23 @@ test "only a finished table is written, and no name in it can run as a formula" 
   expect to_csv([finished, Column { name: "Later", trial: none }]) is none
   expect (to_csv([finished]) else "").replace("\"", "").starts_with("\u{feff}Plan,'=1+1\r\n")
 }
+
+test "the download has each of the table's two headings in a row of its own" {
+  set_time_limit(10m)
+  text = to_csv([Column { name: "Left alone", trial: Trial.of(left_alone) }]) else ""
+  cells = csv.rows(text, ',')
+  expect cells.size == 19 and cells.all(row => row.size == 2)
+  expect cells[8..].map(row => row.join("|")) == [
+    "Gardens|0",
+    "Found a space, by what they can pay for an hour|",
+    "Under $2|96%",
+    "$2 to under $5|96%",
+    "$5 or more|97%",
+    "Found a space, by where they were going|",
+    "City Hall|95%",
+    "Market|94%",
+    "Library|100%",
+    "Theater|90%",
+    "Elsewhere|99%",
+  ]
+}
