@@ -229,8 +229,12 @@ test "the finished table is downloaded as a spreadsheet, with its names just as 
   expect file.name == "plans.csv" and file.body.starts_with("\u{feff}")
   cells = csv.rows(file.text(), ',')
   expect cells[0] == ["Plan", "Left alone", `Ann's "A", café`]
-  expect cells[1..].map(row => row.join(" ")) == page.texts(css(".line"))
-  expect cells[1..].map(row => row[2]).join(" | ")
+
+  // The file has every row that the table shows, of whatever kind, and each is as wide as the
+  // first.
+  expect cells.map(row => Text(row.join(" ").trim())) == page.texts(css(".figures tr"))
+  expect cells.all(row => row.size == 3)
+  expect cells[1..].map(row => row[2]).filter(figure => figure != "").join(" | ")
     == "2% | 1,787 | 0 | 1,137 | 12 | 65 m | $8,603 | 0 | 0% | 100% | 100% | 62% | 61% | 57% | 58% | 62%"
 }
 
