@@ -46,6 +46,12 @@ pub table Row.label(self) -> Str {
   :by_door(door)   => door.label
 }
 
+pub table Row.heading_above(self) -> Str? {
+  :by_means(:low) => "Found a space, by what they can pay for an hour"
+  :by_door(:hall) => "Found a space, by where they were going"
+  else            => none
+}
+
 pub fn Row.figure(self, trial: Trial) -> Text {
   match self {
     :circling => "{tally.percent(trial.circling, trial.driving)}%"
@@ -92,6 +98,10 @@ pub fn to_csv(shown: [Column]) -> Text? {
   var sheet = csv.Writer.for_people(',')
   sheet.write_row([Text(corner)] + shown.map(column => column.name))
   for row in rows {
+    if row.heading_above() is some(heading) {
+      sheet.write_row([Text(heading)] + List.filled(shown.size, Text("")))
+    }
+
     sheet.write_row([Text(row.label())] + trials.map(trial => row.figure(trial)))
   }
 

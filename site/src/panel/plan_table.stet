@@ -3,8 +3,7 @@ import fields
 import extra/data_table
 import widgets/dialog
 import ../comparing
-import ../results { Column, Row }
-import ../rules/trial { Door, Means }
+import ../results { Column }
 
 // The table knows a row by its place in `results.rows`, and a plan's column by its place too.
 pub data Line { at: Int, label: Text }
@@ -58,7 +57,7 @@ view Figures(columns: List<Column>) {
   >
     view row(_, shown) {
       measure = results.rows[shown.record.at]
-      if heading_above(measure) is some(heading) {
+      if measure.heading_above() is some(heading) {
         <tr class="heading"><th colspan={columns.size + 1}><span>{heading}</span></th></tr>
       }
       <tr class="line">
@@ -71,10 +70,4 @@ view Figures(columns: List<Column>) {
       </tr>
     }
   </data_table.Table>
-}
-
-table heading_above(row: Row) -> Str? {
-  :by_means(:low) => "Found a space, by what they can pay for an hour"
-  :by_door(:hall) => "Found a space, by where they were going"
-  else            => none
 }
