@@ -178,3 +178,17 @@ test "a plan's picture has its own prices and gardens, whatever is painted after
   line = page.attribute(css("{mixed} path"), "d") else ""
   expect line.starts_with("M301 225l7 0") and line.ends_with("M341 225l7 0")
 }
+
+test "extra spaces inside a name don't make it a different one" {
+  set_time_limit(5m)
+  page = open_town()
+  for name in ["Left  alone", "On the\u{a0}map"] {
+    keep_as(page, name)
+    expect plan_names(page) == ["Left alone"]
+    expect alerts(page)
+      == ["The page uses “Left alone” and “On the map” itself. Choose another name."]
+  }
+
+  for name in ["A  b", "a b"] { keep_as(page, name) }
+  expect page.is_visible("Replace “A b”?")
+}
