@@ -49,3 +49,73 @@ test "the map's plan is compared last, and only if it isn't listed" {
   expect shelf.compared(everywhere(:painted(200)))
     == shelf.listed() + [Named { name: "On the map", plan: everywhere(:painted(200)) }]
 }
+
+// ## Spaces inside a name
+
+table Phrase | text: Str {
+  capital    | "A b"
+  small      | "a b"
+  numbered   | "A b (2)"
+  left       | "Left alone"
+  on_the_map | "On the map"
+  long       | "Shops_come_first_12 3é"
+}
+
+table Gap  | text: Str {
+  plain    | " "
+  double   | "  "
+  triple   | "   "
+  no_break | "\u{a0}"
+  narrow   | "\u{202f}"
+  tab      | "\t"
+  mixed    | "\u{3000} \u{2007}"
+}
+
+// A reader sees the phrase, whichever gap it's typed with.
+fn spell(phrase: Phrase, gap: Gap) -> Text { phrase.text.replace(" ", gap.text) }
+
+test "a name is kept or refused just as it would be with single plain spaces" (
+  typed: List<(Phrase, Gap, Bool)>,
+) {
+  var spaced = Shelf(), plain = Shelf()
+  for (phrase, gap, may_replace) in typed {
+    expect refusal(edit spaced, spell(phrase, gap), may_replace)
+      == refusal(edit plain, phrase.text, may_replace)
+    expect names(spaced) == names(plain)
+  }
+}
+
+fn refusal(edit shelf: Shelf, name: Str, may_replace: Bool) -> Refusal? {
+  shelf.keep(name, left_alone, may_replace) catch refused { return refused }
+  none
+}
+
+// Returns what the page saved for these names while it left their inner spaces as they were typed.
+// Each plan has a price of its own.
+fn saved_as_typed(typed: [Text]) -> List<Named> {
+  var saved = List<Named>()
+  for name in typed {
+    taken = [Text("Left alone"), "On the map"] + saved.map(named => named.name)
+    is_free = not taken.any(other => other.lower_ascii() == name.lower_ascii())
+    if is_free and name.char_count() <= 24 and saved.size < 6 {
+      saved.push(Named { name, plan: everywhere(:painted(100 * saved.size)) })
+    }
+  }
+
+  saved
+}
+
+test "plans that were saved with any spaces in their names all open, and can be told apart" (
+  typed: List<(Phrase, Gap)>,
+) {
+  saved = saved_as_typed(typed.map(((phrase, gap)) => spell(phrase, gap)))
+  shelf = json.decode<Shelf>(json.encode(saved))
+  expect shelf.kept.map(named => named.plan) == saved.map(named => named.plan)
+  expect Set.of(names(shelf).map(name => name.lower_ascii())).size == saved.size + 1
+  for at, named in shelf.kept {
+    expect not named.name.contains("  ") and named.name.chars.all(c => c == ' ' or not c.is_space())
+    if Phrase.all.any(phrase => phrase.text == saved[at].name) { expect named == saved[at] }
+  }
+
+  expect json.decode<Shelf>(json.encode(shelf)) == shelf
+}
