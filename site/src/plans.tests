@@ -192,3 +192,33 @@ test "extra spaces inside a name don't make it a different one" {
   for name in ["A  b", "a b"] { keep_as(page, name) }
   expect page.is_visible("Replace “A b”?")
 }
+
+test "plans that were kept under twin names are all still there, and each is its own" {
+  set_time_limit(5m)
+  page = open_town()
+  for price in ["$1", "$2", "$3"] {
+    paint_all(page, price)
+    keep_as(page, price)
+  }
+
+  // This is just what the page used to save.
+  kept = page.stored(:local, "plans") else panic("plans were kept")
+  page.store(
+    :local,
+    "plans",
+    kept.replace("$1", "Left  alone").replace("$2", "A  b").replace("$3", "a b"),
+  )
+
+  page.reload()
+  wait(300ms)
+  expect alerts(page) == []
+    and plan_names(page) == ["Left alone", "Left alone (2)", "A b (2)", "a b"]
+  for (name, price) in [("Left alone (2)", "$1"), ("A b (2)", "$2"), ("a b", "$3")] {
+    page.click("Put on the map: {name}")
+    expect tab.blocks_costing(page, price) == 35
+  }
+
+  for button in ["Delete a b", "Delete"] { page.click(button) }
+  page.reload()
+  expect alerts(page) == [] and plan_names(page) == ["Left alone", "Left alone (2)", "A b (2)"]
+}

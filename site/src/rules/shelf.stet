@@ -18,11 +18,18 @@ pub type Refusal = blank | too_long | reserved | full | in_use(Text)
 
 fn is_same_name(one: Str, other: Str) -> Bool { unicode.name_key(one) == unicode.name_key(other) }
 
+fn is_reserved(name: Str) -> Bool {
+  is_same_name(name, left_alone_name) or is_same_name(name, on_the_map_name)
+}
+
+// This drops the outer spaces, and makes each inner run of them, of whatever kind, one plain space.
+fn tidied(typed: Str) -> Text { unicode.words(typed).join(" ") }
+
 // Characters are counted as a reader would, so an accented letter or an emoji is one.
 fn fault_in(name: Str) -> Refusal? {
   if name.chars.all(c => c.is_space() or unicode.is_default_ignorable(c)) { return :blank }
   if unicode.grapheme_count(name) > longest_name { return :too_long }
-  if is_same_name(name, left_alone_name) or is_same_name(name, on_the_map_name) { return :reserved }
+  if is_reserved(name) { return :reserved }
   none
 }
 
@@ -40,20 +47,47 @@ pub Shelf is Json
 pub Shelf is StandIn {
   fn stand_in(self) -> List<Named> { copy @kept }
 
-  fn from_stand_in(take saved: List<Named>) -> Shelf? {
-    var shelf = Shelf()
-    for named in saved {
-      shelf.keep(named.name, named.plan, false) catch _ { return none }
+  fn from_stand_in(take saved: List<Named>) -> Shelf? { Shelf.of(saved) }
+}
+
+fn Shelf.of(saved: [Named]) -> Shelf? {
+  // A list that opens has all its plans, in their order.
+  claim if result is some(opened) {
+    opened.kept.size == saved.size
+      and every at, named in saved { opened.kept[at].plan == named.plan }
+  }
+
+  var shelf = Shelf()
+  for named in saved {
+    name = if is_tidy(named.name) {
+      named.name
+    } else {
+      try unused_name(named.name, saved.filter(other => is_tidy(other.name)) + shelf.kept[..])
     }
 
-    shelf
+    shelf.keep(name, named.plan, false) catch _ { return none }
   }
+
+  shelf
+}
+
+fn is_tidy(name: Str) -> Bool { tidied(name) == unicode.trim(name) }
+
+// A name may have been saved with its inner spaces as they were typed. If tidying it makes it the
+// same as another, it gets a number, as in "Left alone (2)".
+fn unused_name(saved: Str, others: [Named]) -> Text? {
+  name = tidied(saved)
+  stem = unicode.first_graphemes(name, longest_name - " (2)".size)
+  choices = [name] + List.filled_by(most_kept, k => tidied("{stem} ({k + 2})"))
+  choices.first_where(
+    choice => not is_reserved(choice) and not others.any(other => is_same_name(other.name, choice))
+  )
 }
 
 pub fn Shelf.new() -> Shelf { Shelf {} }
 
 pub fn Shelf.keep(edit self, typed: Str, plan: Plan, may_replace: Bool) {
-  spec wanted = unicode.trim(typed)
+  spec wanted = tidied(typed)
   spec before = old @kept
   spec is_new = not before.any(named => is_same_name(named.name, wanted))
 
@@ -75,7 +109,7 @@ pub fn Shelf.keep(edit self, typed: Str, plan: Plan, may_replace: Bool) {
   // Nobody loses a plan that they didn't agree to replace.
   claim may_replace or every at, named in before { @kept[at] == named }
 
-  name = unicode.trim(typed)
+  name = tidied(typed)
   if fault_in(name) is some(fault) { fail fault }
   if @kept.find_where(named => is_same_name(named.name, name)) is some(at) {
     if not may_replace { fail Refusal.in_use(@kept[at].name) }

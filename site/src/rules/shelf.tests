@@ -119,3 +119,14 @@ test "plans that were saved with any spaces in their names all open, and can be 
 
   expect json.decode<Shelf>(json.encode(shelf)) == shelf
 }
+
+test "six saved names that are all one long name are numbered, and still fit" {
+  gaps = ["  ", "\u{a0}", "\t", " \t", "\t ", " "]
+  saved = saved_as_typed(gaps.map(gap => Phrase.long.text.replace(" ", gap)))
+  expect names(json.decode<Shelf>(json.encode(saved)))[1..]
+    == [2, 3, 4, 5, 6].map(number => "Shops_come_first_12 ({number})") + ["Shops_come_first_12 3é"]
+}
+
+test "a name's length is counted once its inner spaces are single" {
+  expect shelf_of(["{"x".repeat(22)}  \u{a0}y"]).kept[0].name == "{"x".repeat(22)} y"
+}
