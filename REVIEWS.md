@@ -1,5 +1,7 @@
 # Reviews
 
+The bugs below have since been fixed, and the owner has answered each question. README.md has the rules as they are today.
+
 ## 2027-01-09, a second look
 
 **Two bugs were found.** In each, a gesture that isn't meant to paint changes the map, and there's no Undo. Both were seen on the built site, in Chromium with a software GPU and emulated touch. Nothing was tried on a real phone.
