@@ -229,6 +229,24 @@ test "a pinch paints nothing until both fingers have lifted, even by a tap" {
   expect page.count(css(".price.automatic")) == 34
 }
 
+test "two fingers that land and lift without moving don't press Paint all" {
+  set_time_limit(5m)
+  page = open_phone()
+  box = page.bounding_box("Paint all")
+  places = [(150.0, 150.0), (box.x + 20.0, box.y + 20.0)]
+  for landing in [[1, 2], [2, 1]] {
+    for lifting in [[1, 2], [2, 1]] {
+      for finger in landing { touch(page, finger, places[finger - 1]) }
+      for finger in lifting { page.finger_up(finger: finger) }
+      wait(400ms)
+      expect page.count(css(".price.automatic")) == 35
+    }
+  }
+
+  page.tap("Paint all")
+  expect page.count(css(".price.automatic")) == 0
+}
+
 test "a finger that has begun to scroll the page still makes a pinch, until it lifts" {
   set_time_limit(5m)
   page = open_phone()
