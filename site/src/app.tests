@@ -119,6 +119,25 @@ test "automatic prices with no gardens price some drivers out" {
   expect page.texts(css(".figure")).last() == "$469"
 }
 
+test "after a whole day of automatic prices, the panel has each figure under its own label" {
+  set_time_limit(15m)
+  page = open_town()
+  tab.paint_all(page, "Automatic")
+  for _ in 0..24 { page.click("Skip an hour") }
+  expect page.texts(css("[role=timer] *")) == ["11:30 am", "Day 2"]
+  counts = page.texts(css(".key b"))
+  expect (counts[0], counts[3]) == ("29", "383")
+  expect page.texts(css(".tag:has(.landmark) > *"))
+    == ["City Hall", "$5.50", "Theater", "Free", "Library", "Free", "Market", "$2.75"]
+  expect page.texts(css("dt, .figure")).chunks(2).map(line => line.join(": ")) == [
+    "Found a space: 180",
+    "Gave up looking: 3",
+    "Priced out: 38",
+    "Average walk: 66 m",
+    "Meters took: $296",
+  ]
+}
+
 test "the keys choose a tool, skip an hour and open the help" {
   set_time_limit(2m)
   page = open_tab("/")

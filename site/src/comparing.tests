@@ -103,6 +103,19 @@ test "a plan's lowest price is kept, compared and put on the map" {
   expect page.count(css("dialog")) == 0 and page.value("Lowest price") == "0"
 }
 
+test "the map's column is tried with the map's own target and lowest price" {
+  set_time_limit(15m)
+  page = open_town()
+  page.click("Automatic")
+  page.type("Target", "95")
+  page.type("Lowest price", "100")
+  page.click("Paint all")
+  compare(page)
+  expect names(page) == ["Left alone", "On the map"]
+  expect column(page, 2)
+    == "6% | 2,395 | 5 | 527 | 9 | 59 m | $7,264 | 0 | 56% | 97% | 99% | 80% | 78% | 81% | 78% | 84%"
+}
+
 test "a plan that was kept before there was a lowest price is still there, and has it at Free" {
   set_time_limit(15m)
   page = open_town()

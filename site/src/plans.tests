@@ -222,3 +222,31 @@ test "plans that were kept under twin names are all still there, and each is its
   page.reload()
   expect alerts(page) == [] and plan_names(page) == ["Left alone", "Left alone (2)", "A b (2)"]
 }
+
+// This is just what the page saved for one price everywhere, before there was a lowest price.
+fn saved_long_ago(name: Str, cents: Int) -> Text {
+  charges = List.filled(35, `{"painted":` + "{cents}" + `}`).join(",")
+  gardens = List.filled(980, Text("false")).join(",")
+  `{"name":"`
+    + name
+    + `","plan":{"charges":[`
+    + charges
+    + `],"gardens":[`
+    + gardens
+    + `],"target":85}}`
+}
+
+test "a list that has twin names and no lowest prices opens with no warning" {
+  set_time_limit(5m)
+  page = open_town()
+  old_plans = [
+    saved_long_ago("Left  alone", 100), saved_long_ago("A  b", 200), saved_long_ago("a b", 300),
+  ]
+  page.store(:local, "plans", "[{old_plans.join(",")}]")
+  page.reload()
+  wait(300ms)
+  expect plan_names(page) == ["Left alone", "Left alone (2)", "A b (2)", "a b"]
+  expect alerts(page) == []
+  page.click("Put on the map: A b (2)")
+  expect tab.blocks_costing(page, "$2") == 35
+}

@@ -66,6 +66,31 @@ test "the cursor stays downtown and in sight, and paints nothing while it's hidd
   expect brightness(color_of(page, 16.0, 12.0)) > 220
 }
 
+// ## The mouse
+
+test "the right button paints nothing, and a drag with Follow in hand only moves the map" {
+  set_time_limit(5m)
+  page = open_town()
+  page.right_click(css("canvas"))
+  expect page.count(css(".price")) == 0
+
+  whole_town = page.bounding_boxes(css(".landmark"))
+  for button in ["Zoom in", "Zoom in", "Follow"] { page.click(button) }
+  before = page.bounding_boxes(css(".landmark"))
+  page.point_at(css("canvas"), 400.0, 300.0)
+  page.pointer_down()
+  page.point_at(css("canvas"), 500.0, 360.0)
+  page.pointer_up()
+  for k, after in page.bounding_boxes(css(".landmark")) {
+    expect (after.x - before[k].x - 100.0).abs() < 0.1
+      and (after.y - before[k].y - 60.0).abs() < 0.1
+  }
+
+  expect before.size == 4 and page.count(css(".driver")) == 0
+  page.click("Show all")
+  expect page.bounding_boxes(css(".landmark")) == whole_town and page.is_disabled("Zoom out")
+}
+
 // ## Fingers
 
 // These tests work along the north curbs of the middle row, which are this far south.
@@ -227,6 +252,22 @@ test "a pinch paints nothing until both fingers have lifted, even by a tap" {
   touch(page, 1, (50.0, 50.0))
   page.finger_up()
   expect page.count(css(".price.automatic")) == 34
+}
+
+test "a pinch lasts while its first finger is down, even if that's off the map" {
+  set_time_limit(5m)
+  page = open_phone()
+  page.finger_down(css("h1"), 20.0, 10.0, finger: 2)
+  wait(50ms)
+  touch(page, 1, (150.0, 150.0))
+  page.finger_up()
+  wait(1s)
+  for (is_title_held, left) in [(true, 35), (false, 34)] {
+    touch(page, 1, (50.0, 50.0))
+    page.finger_up()
+    expect page.count(css(".price.automatic")) == left
+    if is_title_held { page.finger_up(finger: 2) }
+  }
 }
 
 test "two fingers that land and lift without moving don't press Paint all" {
