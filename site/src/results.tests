@@ -1,4 +1,4 @@
-import ./rules/helpers { all_gardens, everywhere }
+import ./rules/helpers { everywhere, garden_plan, market }
 import ./rules/plan { Plan, left_alone }
 import ./rules/streets
 
@@ -30,14 +30,17 @@ test "a lowest price of 50¢ leaves less circling, and the meters take more" {
 test "gardens on the Market's north curb cost a few drivers their space" {
   set_time_limit(10m)
   var planted = left_alone
-  for slot in 0..7 { planted.gardens[streets.space_at(25, :east, slot)] = true }
+  for slot in 0..7 {
+    planted.gardens[streets.space_at(market, :east, slot)] = true
+  }
+
   tried = Trial.of(planted)
   expect [Row.gardens, :found, :gave_up].map(row => row.figure(tried)) == ["7", "2,822", "102"]
 }
 
 test "a town that's all gardens has no average walk" {
   set_time_limit(10m)
-  expect figures(all_gardens())
+  expect figures(garden_plan())
     .ends_with("% | 0 | 2,562 | 0 | 374 | – | $0 | 980 | 0% | 0% | 0% | 0% | 0% | 0% | 0% | 0%")
 }
 

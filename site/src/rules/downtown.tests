@@ -1,6 +1,7 @@
 import ./clock { ticks_per_hour }
 import ./demand { Demand }
-import ./helpers { come_up_to, shopping, visitor }
+import ./helpers { come_up_to, market, shopping, southwest_corner, visitor }
+import ./noon { Change, NoonTick, apply, from_noon }
 
 // Runs the usual traffic from one hour to another, and returns the percentage of it that was
 // circling.
@@ -45,7 +46,7 @@ fn stages(story: [Car]) -> List<Text> {
   changes
 }
 
-fn all_gardens() -> Downtown {
+fn garden_town() -> Downtown {
   var downtown = Downtown()
   for space in 0..streets.space_count { downtown.set_garden(space, true) }
   downtown
@@ -70,7 +71,7 @@ test "through traffic never stops, and leaves by its own exit" {
 }
 
 test "a visitor who finds no space circles, and then gives up" {
-  var downtown = all_gardens()
+  var downtown = garden_town()
   expect stages(story_of(edit downtown, visitor(shopping)))
     == ["arriving", "circling", "giving_up", "gone"]
   expect downtown.outcomes == Outcomes { found_nothing: 1 }
@@ -88,7 +89,7 @@ const thrifty = Errand { ..shopping, minutes: 60, budget: 100 }
 
 test "a visitor to a town of $8 gardens gives up looking, and is priced out if it's paved over" {
   is_paved = each(false, true)
-  var downtown = all_gardens()
+  var downtown = garden_town()
   for block in 0..streets.block_count {
     downtown.meters.paint(block, 800)
     if is_paved { apply(edit downtown, :pave(block)) }
@@ -166,7 +167,7 @@ test "a driver past their door is priced out once the last 14 real spaces all co
 
 test "one empty space changes nothing that a driver does until they pass it" {
   space: streets.Space = each(9, 10, 11, 16, 17, 18, 24) * 28 + each(3, 10, 17, 24)
-  var without = all_gardens(), with_space = all_gardens()
+  var without = garden_town(), with_space = garden_town()
   with_space.set_garden(space, false)
   one = story_of(edit without, visitor(shopping))
   for tick, car in story_of(edit with_space, visitor(shopping)) {
@@ -182,12 +183,12 @@ test "automatic prices cut the share that's circling from 23% to 15%, and turn s
   (free_share, priced_share) = (run_hours(edit free, 8, 15), run_hours(edit priced, 8, 15))
   expect (free_share, priced_share) == (23, 15)
   expect free.outcomes.priced_out == 0 and priced.outcomes.priced_out > 100
-  expect priced.meters.price(25) >= 200 and priced.meters.price(28) == 0
+  expect priced.meters.price(market) >= 200 and priced.meters.price(southwest_corner) == 0
 }
 
 test "even a whole day with no parking never locks the streets, and they clear once people stop coming" {
   set_time_limit(2m)
-  var downtown = all_gardens()
+  var downtown = garden_town()
   _ = run_hours(edit downtown, 7, 22)
   expect Census.of(downtown.town).circling > 100
   expect downtown.waiting.size <= 60
@@ -206,34 +207,16 @@ test "nobody goes all the way around a block in an empty town" {
   }
 }
 
-type Change =
-  | paint(streets.Block, meters.Price)
-  | automate(streets.Block)
-  | plant(streets.Block)
-  | pave(streets.Block)
-
-fn apply(edit downtown: Downtown, change: Change) {
-  match change {
-    :paint(block, price) => downtown.meters.paint(block, price)
-    :automate(block) => downtown.meters.automate(block)
-    :plant(block) | :pave(block) => {
-      for space in block * 28..(block + 1) * 28 { downtown.set_garden(space, change is :plant(_)) }
-    }
-  }
-}
-
 test "drivers park only where they've just looked, and the takings add up" (
   changes: List<Change>,
   seed: u8,
 ) {
   set_time_limit(2m)
-  var downtown = Downtown(), demand = Demand(seed), paid = 0
-  for tick in 0..600 {
-    if tick % 20 == 0 and changes.get(tick / 20) is some(change) { apply(edit downtown, change) }
-    now = 12 * ticks_per_hour + tick
-    downtown.step(now, demand.arrivals(now))
+  var downtown = Downtown(), paid = 0
+  for tick in from_noon(30, changes, seed) {
+    tick.play(edit downtown)
     for car in downtown.town.cars {
-      if car.stage is :parked(stay) and stay.since == now {
+      if car.stage is :parked(stay) and stay.since == tick.now {
         expect car.trip.sightings.last()?.space == stay.space
         expect car.driver.errand is some(errand)
           and errand.walk_from(stay.space) <= errand.tolerance
@@ -253,18 +236,11 @@ fn noon_with_gardens(
   changes: [Change],
   seed: Int,
 ) -> (List<Car>, Outcomes) {
-  var downtown = Downtown(), demand = Demand(seed)
-  for tick in 0..600 {
-    if tick % 20 == 0 {
-      if changes.get(tick / 20) is some(change) { apply(edit downtown, change) }
-      for block in planted {
-        apply(edit downtown, :plant(block))
-        downtown.meters.paint(block, price)
-      }
-    }
-
-    now = 12 * ticks_per_hour + tick
-    downtown.step(now, demand.arrivals(now))
+  replanting = planted.flat_map(block => [Change.plant(block), :paint(block, price)])
+  var downtown = Downtown(), ticks = from_noon(30, changes, seed)
+  for edit tick in ticks {
+    if tick.now % clock.ticks_per_minute == 0 { tick.changes.extend(replanting) }
+    tick.play(edit downtown)
   }
 
   (downtown.town.cars, downtown.outcomes)
@@ -279,7 +255,7 @@ test "the price on blocks that were always gardens changes no driver's route or 
   set_time_limit(2m)
 
   // The Market is always one of them, since that's where most people are going.
-  planted = others + [25]
+  planted = others + [market]
   (free_cars, free_outcomes) = noon_with_gardens(planted, 0, changes, seed)
   (cars, outcomes) = noon_with_gardens(planted, price, changes, seed)
   expect cars.map(car => car.trip.route) == free_cars.map(car => car.trip.route)
@@ -289,8 +265,13 @@ test "the price on blocks that were always gardens changes no driver's route or 
 // ## Going back for a space
 
 // This driver is bound for the middle of the Market's north curb, with $1 for an hour.
-const market_errand = Errand { ..thrifty, door: streets.space_at(25, :east, 3), tolerance: 1800 }
-const around_market: [streets.Block; 5] = [18, 24, 25, 26, 32]
+const market_errand = Errand {
+  ..thrifty,
+  door: streets.space_at(market, :east, 3),
+  tolerance: 1800,
+}
+
+const around_market: [streets.Block; 5] = [18, 24, market, 26, 32]
 
 fn dear_market() -> Downtown {
   var downtown = Downtown()
@@ -439,12 +420,10 @@ test "at the end of each block, a driver who's put off by the prices goes back o
   seed: u8,
 ) {
   set_time_limit(2m)
-  var downtown = dear_market(), demand = Demand(seed), turns_back = 0
-  for tick in 0..900 {
-    if tick % 20 == 0 and changes.get(tick / 20) is some(change) { apply(edit downtown, change) }
-    now = 12 * ticks_per_hour + tick
+  var downtown = dear_market(), turns_back = 0
+  for tick in from_noon(45, changes, seed) {
     deciding = downtown.town.cars.map(car => car.is_searching() and car.trip.signal is none)
-    downtown.step(now, demand.arrivals(now).map(in_a_hurry))
+    NoonTick { ..tick, arrivals: tick.arrivals.map(in_a_hurry) }.play(edit downtown)
     for id, was_deciding in deciding {
       car = downtown.town.cars[id]
       if not was_deciding { continue }
@@ -507,23 +486,18 @@ test "each errand ends once, and the figures agree with a ledger of every driver
   seed: u8,
 ) {
   set_time_limit(2m)
-  var downtown = Downtown(), demand = Demand(seed), ledger = Map<Int, Ending>()
+  var downtown = Downtown(), ticks = from_noon(30, changes, seed), ledger = Map<Int, Ending>()
   for block in 14..21 { downtown.meters.paint(block, 300) }
-  for tick in 0..600 {
-    if tick % 20 == 0 and changes.get(tick / 20) is some(change) { apply(edit downtown, change) }
-    now = 12 * ticks_per_hour + tick
-    var arrivals = demand.arrivals(now)
-    if tick == 0 {
-      // These overflow the edge of town. Some can't pay, and the rest soon lose patience.
-      for k, driver in crowd(100, thrifty) {
-        errand =
-          driver.errand.map(own => Errand { ..own, patience: if k % 4 == 0 { 2 } else { 9 } })
-        arrivals.push(Driver { ..driver, errand })
-      }
-    }
 
-    downtown.step(now, arrivals)
-    for driver in arrivals.filter(Driver.has_errand) {
+  // These overflow the edge of town. Some can't pay, and the rest soon lose patience.
+  for k, driver in crowd(100, thrifty) {
+    errand = driver.errand.map(own => Errand { ..own, patience: if k % 4 == 0 { 2 } else { 9 } })
+    ticks[0].arrivals.push(Driver { ..driver, errand })
+  }
+
+  for tick in ticks {
+    tick.play(edit downtown)
+    for driver in tick.arrivals.filter(Driver.has_errand) {
       is_here = downtown.waiting.has(driver) or downtown.town.cars.any(car => car.driver == driver)
       ledger[driver.number] = if is_here { :under_way } else { :gave_up }
     }
@@ -574,15 +548,12 @@ test "no price or garden changes what anyone does, except as a driver comes up t
   seed: u8,
 ) {
   set_time_limit(2m)
-  var downtown = Downtown(), twin = Downtown(), demand = Demand(seed), rng = random.new(seed)
+  var downtown = Downtown(), twin = Downtown(), rng = random.new(seed)
   for block in 0..streets.block_count { downtown.meters.paint(block, swatches[rng.below(7)]) }
-  for tick in 0..900 {
-    if tick % 20 == 0 and changes.get(tick / 20) is some(change) { apply(edit downtown, change) }
-    now = 12 * ticks_per_hour + tick
-    arrivals = demand.arrivals(now)
-      + if tick == 0 { crowd(70, Errand { ..thrifty, minutes: 5, budget: 10 }) } else { [] }
-    downtown.step(now, arrivals)
-
+  var ticks = from_noon(45, changes, seed)
+  ticks[0].arrivals.append(crowd(70, Errand { ..thrifty, minutes: 5, budget: 10 }))
+  for tick in ticks {
+    tick.play(edit downtown)
     for block in 0..streets.block_count {
       twin.meters.paint(block, swatches[rng.below(7)])
       apply(edit twin, if rng.chance(0.5) { :plant(block) } else { :pave(block) })
@@ -594,7 +565,7 @@ test "no price or garden changes what anyone does, except as a driver comes up t
       if not is_garden { twin.meters.paint(block, downtown.meters.price(block)) }
     }
 
-    twin.step(now, arrivals)
+    twin.step(tick.now, tick.arrivals)
     expect twin.town.cars == downtown.town.cars
     expect twin.waiting == downtown.waiting and twin.outcomes == downtown.outcomes
   }
@@ -625,7 +596,7 @@ fn rush(now: Tick) -> List<Driver> {
 
 test "newcomers wait outside while 700 cars are on the streets" {
   set_time_limit(2m)
-  var downtown = all_gardens(), most = 0
+  var downtown = garden_town(), most = 0
   for now in 0..600 {
     downtown.step(now, if downtown.waiting.is_empty() or now % 10 == 0 { rush(now) } else { [] })
     most = max(most, downtown.town.cars.count(Car.is_driving))

@@ -1,8 +1,22 @@
+// What the tests of the rules share: some blocks, a driver and some plans.
+import ./clock
 import ./driver { Driver, Errand }
 import ./meters { Meters }
 import ./plan { Charge, Plan }
-import ./streets { Junction, Lane, Space }
+import ./streets { Block, Junction, Lane, Space }
+import ./study { Study }
 import ./town { CarId, Town }
+
+// Blocks are numbered row by row, from the northwest corner.
+pub const city_hall: Block = 8
+pub const theater: Block = 12
+pub const library: Block = 22
+pub const market: Block = 25
+pub const southwest_corner: Block = 28
+pub const southeast_corner: Block = 34
+
+// The page opens at 11:30.
+pub fn at_opening() -> Study { Study(1, start: 23 * clock.ticks_per_hour / 2) }
 
 // An hour and a half at the middle of block 17's north curb, with $3 to spend and a walk of 100 m.
 pub const shopping = Errand {
@@ -40,6 +54,6 @@ pub fn everywhere(charge: Charge) -> Plan {
   Plan { ..plan.left_alone, charges: List.filled(streets.block_count, charge) }
 }
 
-pub fn all_gardens() -> Plan {
+pub fn garden_plan() -> Plan {
   Plan { ..plan.left_alone, gardens: List.filled(streets.space_count, true) }
 }

@@ -1,14 +1,6 @@
 import ./clock
-import ./helpers { all_gardens, everywhere }
-import ./study { Study }
+import ./helpers { at_opening, city_hall, everywhere, garden_plan, library, market }
 import ./tally { Census }
-
-const city_hall = 8
-const library = 22
-const market = 25
-
-// The page opens at 11:30.
-fn at_opening() -> Study { Study(1, start: 23 * clock.ticks_per_hour / 2) }
 
 expect Plan.of(Downtown()) == left_alone
 
@@ -37,7 +29,7 @@ test "a plan that's all gardens tows nobody, and each space is planted as its ca
   set_time_limit(2m)
   var study = at_opening()
   found = study.yours.outcomes.parked
-  all_gardens().put_on(edit study.yours)
+  garden_plan().put_on(edit study.yours)
   expect Census.of(study.yours.town).parked == 366
 
   for _ in 0..clock.ticks_per_hour { study.step() }
@@ -48,9 +40,9 @@ test "a plan that's all gardens tows nobody, and each space is planted as its ca
 
 test "a target that no block uses, and a price under gardens, are still part of a plan" {
   var downtown = Downtown()
-  all_gardens().put_on(edit downtown)
+  garden_plan().put_on(edit downtown)
   if each(true, false) { downtown.meters.target = 80 } else { downtown.meters.paint(market, 50) }
-  expect Plan.of(downtown) != all_gardens()
+  expect Plan.of(downtown) != garden_plan()
 }
 
 test "a plan starts a block at its lowest price only if the block becomes automatic" {

@@ -1,8 +1,9 @@
+import ./helpers { at_opening, city_hall }
 import ./tally { Census, Outcomes }
 
 test "the two downtowns stay alike until one is changed, and then only that one changes" {
   var study = Study(1, start: 9 * clock.ticks_per_hour), unchanged = copy study
-  study.yours.meters.paint(8, 300)
+  study.yours.meters.paint(city_hall, 300)
   for _ in 0..clock.ticks_per_hour {
     study.step()
     unchanged.step()
@@ -12,9 +13,6 @@ test "the two downtowns stay alike until one is changed, and then only that one 
   expect study.untouched.town == unchanged.untouched.town
   expect study.yours.outcomes.takings > 0 and study.untouched.outcomes.takings == 0
 }
-
-// The page opens at 11:30.
-fn at_opening() -> Study { Study(1, start: 23 * clock.ticks_per_hour / 2) }
 
 // How the errands ended in each downtown, and the percentage of your driving that was circling.
 data Day { yours: Outcomes, untouched: Outcomes, circling: F64 }

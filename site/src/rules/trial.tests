@@ -1,4 +1,4 @@
-import ./helpers { all_gardens, everywhere, shopping }
+import ./helpers { everywhere, garden_plan, shopping }
 import ./study { Study }
 
 // Returns how many found a space, gave up, were priced out and were still looking.
@@ -30,7 +30,7 @@ test "a flat price and automatic prices each send some drivers home" {
 
 test "in a town that's all gardens, those who never got in are counted too" {
   set_time_limit(10m)
-  expect endings(all_gardens()) == (0, 2562, 0, 374)
+  expect endings(garden_plan()) == (0, 2562, 0, 374)
 }
 
 // The errand takes an hour and a half.
