@@ -177,26 +177,6 @@ pub fn Town.drive(edit self, id: CarId, distance: Size, meters: Meters) -> Space
   space
 }
 
-// A garden has no price. Unless a driver comes up to a real space, the town and all that its
-// drivers know end up the same whatever the meters say. Nothing calls this, and it's here to be
-// proved.
-pub fn gardens_hide_prices(
-  town: Town,
-  id: CarId,
-  distance: Size,
-  one: Meters,
-  other: Meters,
-) -> Bool {
-  require id < town.cars.size and town.cars[id].is_driving()
-
-  claim result
-
-  var with_one = town, with_other = town
-  seen = with_one.drive(id, distance, one)
-  _ = with_other.drive(id, distance, other)
-  (seen is some(space) and not town.spots[space].is_garden) or with_one == with_other
-}
-
 pub fn Town.signal(edit self, id: CarId, heading: Heading) {
   proved require id < @cars.size
     and if @cars[id].is_searching() { @cars[id].trip.lane().turn(heading).to().is_downtown() }

@@ -1,5 +1,6 @@
-// Proves that drivers know only the spaces that they've passed. It moves the same driver in two
-// downtowns, whose prices, gardens and parked cars may differ in any way. Nothing here is ever run.
+// Proves that drivers know only the spaces that they've passed, and no garden's price. It moves the
+// same driver in two downtowns, whose prices, gardens and parked cars may differ in any way.
+// Nothing here is ever run.
 part of downtown
 
 // The driver does just the same in both, unless they come up to a space that looks different.
@@ -11,6 +12,26 @@ pub fn moves_alike(one: Downtown, other: Downtown, id: CarId, now: Tick) {
 
   _ = (after_move(one, id, now), after_move(other, id, now))
   if one.town.cars[id].is_driving() { drives_alike(one, other, id, now) }
+}
+
+// A garden has no price. Unless a driver comes up to a real space, the town and all that its
+// drivers know end up the same whatever the meters say. `moves_alike` compares only the one car, at
+// the speed that the traffic allows it, and this compares the whole town, for any distance.
+pub fn gardens_hide_prices(
+  town: Town,
+  id: CarId,
+  distance: Size,
+  one: Meters,
+  other: Meters,
+) -> Bool {
+  require id < town.cars.size and town.cars[id].is_driving()
+
+  claim result
+
+  var with_one = town, with_other = town
+  seen = with_one.drive(id, distance, one)
+  _ = with_other.drive(id, distance, other)
+  (seen is some(space) and not town.spots[space].is_garden) or with_one == with_other
 }
 
 // The driver, the traffic around them and their luck are the same in both.
