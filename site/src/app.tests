@@ -70,12 +70,12 @@ test "the past hour's figures compare the user's downtown with the one that's le
 }
 
 fn figures(before: Outcomes, after: Outcomes) -> List<Text> {
-  parked = after.parked - before.parked
+  found = after.found_space - before.found_space
   [
-    "{parked}",
-    "{after.found_nothing - before.found_nothing}",
+    "{found}",
+    "{after.gave_up - before.gave_up}",
     "{after.priced_out - before.priced_out}",
-    "{(F64(after.walked - before.walked) / F64(parked) / 10.0).to_fixed(0)} m",
+    "{(F64(after.walked - before.walked) / F64(found) / 10.0).to_fixed(0)} m",
     "${(F64(after.takings - before.takings) / 100.0).round().to_fixed(0)}",
   ]
 }

@@ -10,7 +10,7 @@ pub const corner = "Plan"
 
 pub type Row =
   | circling
-  | found
+  | found_space
   | gave_up
   | priced_out
   | looking
@@ -22,7 +22,7 @@ pub type Row =
 
 pub const rows: List<Row> = [
   Row.circling,
-  :found,
+  :found_space,
   :gave_up,
   :priced_out,
   :looking,
@@ -35,7 +35,7 @@ pub const rows: List<Row> = [
 
 pub table Row.label(self) -> Str {
   :circling        => "Circling"
-  :found           => "Found a space"
+  :found_space     => "Found a space"
   :gave_up         => "Gave up looking"
   :priced_out      => "Priced out"
   :looking         => "Still looking"
@@ -55,8 +55,8 @@ pub table Row.heading_above(self) -> Str? {
 pub fn Row.figure(self, trial: Trial) -> Text {
   match self {
     :circling => "{tally.percent(trial.circling, trial.driving)}%"
-    :found => trial.outcomes.parked.with_commas()
-    :gave_up => trial.outcomes.found_nothing.with_commas()
+    :found_space => trial.outcomes.found_space.with_commas()
+    :gave_up => trial.outcomes.gave_up.with_commas()
     :priced_out => trial.outcomes.priced_out.with_commas()
     :looking => trial.looking.with_commas()
     :walk => words.average_walk(trial.outcomes)

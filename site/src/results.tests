@@ -35,7 +35,8 @@ test "gardens on the Market's north curb cost a few drivers their space" {
   }
 
   tried = Trial.of(planted)
-  expect [Row.gardens, :found, :gave_up].map(row => row.figure(tried)) == ["7", "2,822", "102"]
+  expect [Row.gardens, :found_space, :gave_up].map(row => row.figure(tried))
+    == ["7", "2,822", "102"]
 }
 
 test "a town that's all gardens has no average walk" {

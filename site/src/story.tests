@@ -65,7 +65,7 @@ test "a driver who goes home without parking gives the reason that the panel cou
 
   status = Story.of(downtown.town.cars[0]).status
   if has_gardens {
-    expect downtown.outcomes.found_nothing == 1
+    expect downtown.outcomes.gave_up == 1
     expect status == "Gave up, and is going home."
   } else {
     expect downtown.outcomes.priced_out == 1

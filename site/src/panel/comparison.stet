@@ -73,12 +73,12 @@ pub view PastHour(yours: Outcomes, untouched: Outcomes) {
   <section aria-label="The past hour">
     <h2>"The past hour"</h2>
     <dl>
-      <Figure label="Found a space" yours="{yours.parked}" untouched="{untouched.parked}"/>
       <Figure
-        label="Gave up looking"
-        yours="{yours.found_nothing}"
-        untouched="{untouched.found_nothing}"
+        label="Found a space"
+        yours="{yours.found_space}"
+        untouched="{untouched.found_space}"
       />
+      <Figure label="Gave up looking" yours="{yours.gave_up}" untouched="{untouched.gave_up}"/>
       <Figure label="Priced out" yours="{yours.priced_out}" untouched="{untouched.priced_out}"/>
       <Figure
         label="Average walk"

@@ -44,8 +44,8 @@ pub type Downtown {
   claim @errands
     == @waiting.count(Driver.has_errand)
       + @town.searching()
-      + @outcomes.parked
-      + @outcomes.found_nothing
+      + @outcomes.found_space
+      + @outcomes.gave_up
       + @outcomes.priced_out
 
 pub fn Downtown.new() -> Downtown {
@@ -126,7 +126,7 @@ fn Downtown.let_in(edit self, arrivals: [Driver]) {
   claim @errands == old @errands + arrivals.count(Driver.has_errand)
 
   // Those who are turned back count as having given up, and only a full queue turns anyone back.
-  claim @outcomes == Outcomes { ..old @outcomes, found_nothing: @outcomes.found_nothing }
+  claim @outcomes == Outcomes { ..old @outcomes, gave_up: @outcomes.gave_up }
   claim @outcomes == old @outcomes or @waiting.size == 60
 
   @errands += arrivals.count(Driver.has_errand)
@@ -136,10 +136,8 @@ fn Downtown.let_in(edit self, arrivals: [Driver]) {
     invariant @waiting.size <= 60 and (@outcomes == old @outcomes or @waiting.size == 60)
 
     // Each errand that's been dealt with is waiting again, searching or counted as given up.
-    invariant @waiting.count(Driver.has_errand) + @town.searching() + @outcomes.found_nothing
-      == (old @town).searching()
-        + old @outcomes.found_nothing
-        + queue[..at].count(Driver.has_errand)
+    invariant @waiting.count(Driver.has_errand) + @town.searching() + @outcomes.gave_up
+      == (old @town).searching() + old @outcomes.gave_up + queue[..at].count(Driver.has_errand)
 
     if @road.can_admit(driver.entrance) {
       id = @town.admit(driver)
@@ -147,7 +145,7 @@ fn Downtown.let_in(edit self, arrivals: [Driver]) {
     } else if @waiting.size < most_waiting {
       @waiting.push(driver)
     } else if driver.errand is not none {
-      @outcomes.found_nothing += 1
+      @outcomes.gave_up += 1
     }
   }
 }
@@ -259,7 +257,7 @@ fn Downtown.consider_parking(edit self, id: CarId, now: Tick) {
   if choices.judge(errand, car.trip, seen) is not :good_enough { return }
 
   if @town.park(id, seen.space, @meters, now) {
-    @outcomes.parked += 1
+    @outcomes.found_space += 1
     @outcomes.walked += errand.walk_from(seen.space)
     @outcomes.takings += @town.cars[id].paid
   }
@@ -276,7 +274,7 @@ fn Downtown.reconsider_search(edit self, id: CarId) {
     @outcomes.priced_out += 1
     @town.set_purpose(id, :priced_out)
   } else if choices.is_out_of_patience(errand, car.trip) {
-    @outcomes.found_nothing += 1
+    @outcomes.gave_up += 1
     @town.set_purpose(id, :giving_up)
   } else if is_past_door {
     @town.set_purpose(id, :circling)

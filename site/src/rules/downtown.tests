@@ -52,7 +52,8 @@ test "a visitor to an empty town parks by the door, pays, stays and goes home" {
   expect story.count(Car.is_parked) == 90 * clock.ticks_per_minute
 
   // Three spaces short of the door, there's too little left to gain by driving on.
-  expect downtown.outcomes == Outcomes { parked: 1, takings: 150, walked: 3 * streets.space_length }
+  expect downtown.outcomes
+    == Outcomes { found_space: 1, takings: 150, walked: 3 * streets.space_length }
 }
 
 test "through traffic never stops, and leaves by its own exit" {
@@ -66,7 +67,7 @@ test "a visitor who finds no space circles, and then gives up" {
   var downtown = garden_town()
   expect stages(story_of(edit downtown, visitor(shopping)))
     == ["arriving", "circling", "giving_up", "gone"]
-  expect downtown.outcomes == Outcomes { found_nothing: 1 }
+  expect downtown.outcomes == Outcomes { gave_up: 1 }
 }
 
 test "a visitor who can't afford any space leaves without paying" {
@@ -91,7 +92,7 @@ test "nobody goes all the way around a block in an empty town" {
   for entrance in streets.entrances {
     var downtown = Downtown()
     story = story_of(edit downtown, Driver { ..visitor(errand), entrance })
-    expect downtown.outcomes.parked == 1
+    expect downtown.outcomes.found_space == 1
     circling = story.filter(car => car.stage is :driving(:circling))
     expect circling.sum(car => car.speed) < 4 * pitch
   }

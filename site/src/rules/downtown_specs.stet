@@ -19,17 +19,17 @@ spec fn keeps_stays(before: Town, after: Town, now: Tick) -> Bool {
 
 // No total ever goes down, and the meters take nothing unless someone parks.
 spec fn keeps_totals(before: Outcomes, after: Outcomes) -> Bool {
-  after.parked >= before.parked
-    and after.found_nothing >= before.found_nothing
+  after.found_space >= before.found_space
+    and after.gave_up >= before.gave_up
     and after.priced_out >= before.priced_out
     and after.walked >= before.walked
     and after.takings >= before.takings
-    and (after.parked > before.parked or after.takings == before.takings)
+    and (after.found_space > before.found_space or after.takings == before.takings)
 }
 
 // The count of those who found a space goes up by just the cars that have parked in this tick.
 spec fn counts_parkings(before: Downtown, after: Downtown, now: Tick) -> Bool {
-  after.outcomes.parked - before.outcomes.parked
+  after.outcomes.found_space - before.outcomes.found_space
     == after.town.cars.count(car => car.has_just_parked(now))
       - before.town.cars.count(car => car.has_just_parked(now))
 }
@@ -104,11 +104,8 @@ spec fn is_charged(before: Car, after: Car, meters: Meters, town: Town) -> Bool 
 spec fn is_counted(before: Car, after: Car, was: Outcomes, now: Outcomes) -> Bool {
   if not before.is_searching() or after.is_searching() { return now == was }
   errand = before.driver.errand else return false
-  added = (
-    now.parked - was.parked,
-    now.found_nothing - was.found_nothing,
-    now.priced_out - was.priced_out,
-  )
+  added =
+    (now.found_space - was.found_space, now.gave_up - was.gave_up, now.priced_out - was.priced_out)
   if after.space() is some(space) {
     return added == (1, 0, 0)
       and now.takings == was.takings + after.paid

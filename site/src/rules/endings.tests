@@ -13,14 +13,14 @@ test "once 60 are waiting the rest turn back, and those with errands have given 
   downtown.step(1, crowd(size, shopping))
   expect downtown.town.arrived == 1
   expect downtown.waiting == crowd(size, shopping)[1..61]
-  expect downtown.outcomes == Outcomes { found_nothing: gave_up }
+  expect downtown.outcomes == Outcomes { gave_up: gave_up }
 }
 
-type Ending = under_way | parked | gave_up | priced_out
+type Ending = under_way | found_space | gave_up | priced_out
 
 // Tells how a driver's errand stands by looking at their car, and not at the town's figures.
 fn ending_of(car: Car, errand: Errand) -> Ending {
-  if car.is_parked() { return :parked }
+  if car.is_parked() { return :found_space }
   if car.stage is :driving(:arriving | :circling) { return :under_way }
   if is_put_off(car, errand) and curbs_in_mind(car, errand).is_empty() {
     :priced_out
@@ -61,14 +61,14 @@ test "each errand ends once, and the figures agree with a ledger of every driver
 
     outcomes = downtown.outcomes
     expect downtown.errands == ledger.size
-    expect [outcomes.parked, outcomes.found_nothing, outcomes.priced_out]
-      == [Ending.parked, :gave_up, :priced_out].map(
+    expect [outcomes.found_space, outcomes.gave_up, outcomes.priced_out]
+      == [Ending.found_space, :gave_up, :priced_out].map(
         ending => ledger.count((_, own) => own == ending)
       )
   }
 
   if changes.is_empty() {
-    expect downtown.outcomes.parked > 0 and downtown.outcomes.priced_out > 0
+    expect downtown.outcomes.found_space > 0 and downtown.outcomes.priced_out > 0
     expect downtown.town.cars.any(
       car => car.stage is :driving(:giving_up) and car.driver.errand?.patience == 2
     )

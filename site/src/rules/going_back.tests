@@ -62,7 +62,7 @@ test "a driver who passed a free space on the way to a dear Market goes back, an
       )
 
       if passed_one {
-        expect downtown.outcomes == Outcomes { parked: 1, walked: downtown.outcomes.walked }
+        expect downtown.outcomes == Outcomes { found_space: 1, walked: downtown.outcomes.walked }
         expect downtown.outcomes.walked <= 1800
         went_back += 1
       } else {
@@ -137,7 +137,7 @@ test "a driver whose patience runs out while they know of a space has given up" 
   }
 
   expect downtown.town.cars[0].trip.leg() == patience
-  expect downtown.outcomes == Outcomes { found_nothing: 1 }
+  expect downtown.outcomes == Outcomes { gave_up: 1 }
 }
 
 // Tries every way on from this lane, a block at a time, until one comes to one of the curbs.

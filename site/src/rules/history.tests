@@ -1,4 +1,4 @@
-// In each of these readings, one more car has parked and two more have been priced out.
+// In each of these readings, one more driver has found a space and two more have been priced out.
 fn history_of(count: Int) -> History {
   var history = History()
   for k in 0..count {
@@ -9,7 +9,7 @@ fn history_of(count: Int) -> History {
         visiting: 20,
         parked: 99,
       },
-      outcomes: Outcomes { parked: k, priced_out: 2 * k, walked: 400 * k, takings: 50 * k },
+      outcomes: Outcomes { found_space: k, priced_out: 2 * k, walked: 400 * k, takings: 50 * k },
     })
   }
 
@@ -18,9 +18,9 @@ fn history_of(count: Int) -> History {
 
 test "the past hour is the last thirty readings, or as many as there are" {
   expect history_of(200).past_hour()
-    == Outcomes { parked: 30, priced_out: 60, walked: 12_000, takings: 1500 }
+    == Outcomes { found_space: 30, priced_out: 60, walked: 12_000, takings: 1500 }
   expect history_of(200).past_hour().average_walk() == 400
-  expect history_of(4).past_hour().parked == 3
+  expect history_of(4).past_hour().found_space == 3
   expect history_of(0).past_hour() == Outcomes {}
   expect history_of(0).past_hour().average_walk() is none
 }

@@ -28,12 +28,12 @@ test "a plan comes back exactly, and only a block that stays automatic keeps its
 test "a plan that's all gardens tows nobody, and each space is planted as its car leaves" {
   set_time_limit(2m)
   var study = at_opening()
-  found = study.yours.outcomes.parked
+  found = study.yours.outcomes.found_space
   garden_plan().put_on(edit study.yours)
   expect Census.of(study.yours.town).parked == 366
 
   for _ in 0..clock.ticks_per_hour { study.step() }
-  expect study.yours.outcomes.parked == found
+  expect study.yours.outcomes.found_space == found
   expect 0 < Census.of(study.yours.town).parked < 366
   expect study.yours.town.spots.all(spot => spot.is_garden)
 }

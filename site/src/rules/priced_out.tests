@@ -21,7 +21,7 @@ test "a visitor to a town of $8 gardens gives up looking, and is priced out if i
   if is_paved {
     expect downtown.outcomes == Outcomes { priced_out: 1 }
   } else {
-    expect downtown.outcomes == Outcomes { found_nothing: 1 }
+    expect downtown.outcomes == Outcomes { gave_up: 1 }
     expect story.last_where(Car.is_searching)?.trip.leg() == thrifty.patience
   }
 }

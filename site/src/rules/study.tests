@@ -39,9 +39,9 @@ test "by midnight, automatic prices price out under 350, and the twin is as it a
   var study = at_opening()
   for block in 0..35 { study.yours.meters.automate(block) }
   day = run_to_midnight(edit study)
-  expect day.yours.priced_out < 350 and day.yours.parked > 1950
+  expect day.yours.priced_out < 350 and day.yours.found_space > 1950
   expect day.circling.to_fixed(0) == "13"
-  expect (day.untouched.parked, day.untouched.found_nothing) == (2261, 81)
+  expect (day.untouched.found_space, day.untouched.gave_up) == (2261, 81)
 }
 
 test "at $8 everywhere, those who remember free spaces see the price and leave" {
@@ -49,5 +49,5 @@ test "at $8 everywhere, those who remember free spaces see the price and leave" 
   var study = at_opening()
   for block in 0..35 { study.yours.meters.paint(block, 800) }
   day = run_to_midnight(edit study)
-  expect day.yours.found_nothing < 15 and day.circling < 3.0
+  expect day.yours.gave_up < 15 and day.circling < 3.0
 }

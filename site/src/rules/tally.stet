@@ -33,8 +33,8 @@ pub fn percent(part: Int, whole: Int) -> Int { (part * 100 + whole / 2) / max(wh
 
 // Running totals of how searches have ended. `walked` is in decimeters, and `takings` in cents.
 pub data Outcomes {
-  parked: Int = 0,
-  found_nothing: Int = 0,
+  found_space: Int = 0,
+  gave_up: Int = 0,
   priced_out: Int = 0,
   walked: Int = 0,
   takings: Int = 0,
@@ -42,8 +42,8 @@ pub data Outcomes {
 
 pub fn Outcomes.since(self, earlier: Outcomes) -> Outcomes {
   Outcomes {
-    parked: @parked - earlier.parked,
-    found_nothing: @found_nothing - earlier.found_nothing,
+    found_space: @found_space - earlier.found_space,
+    gave_up: @gave_up - earlier.gave_up,
     priced_out: @priced_out - earlier.priced_out,
     walked: @walked - earlier.walked,
     takings: @takings - earlier.takings,
@@ -51,5 +51,5 @@ pub fn Outcomes.since(self, earlier: Outcomes) -> Outcomes {
 }
 
 pub fn Outcomes.average_walk(self) -> Int? {
-  if @parked > 0 { @walked / @parked } else { none }
+  if @found_space > 0 { @walked / @found_space } else { none }
 }

@@ -47,10 +47,10 @@ fn Door.of(errand: Errand) -> Door {
 // How many errands there were of some kind, and how many of those found a space.
 pub data Share { errands: Int, found: Int }
 
-fn Share.of(came: [Errand], parked: [Errand], counts: fn(Errand) -> Bool) -> Share {
+fn Share.of(came: [Errand], found: [Errand], counts: fn(Errand) -> Bool) -> Share {
   Share {
     errands: came.count(errand => counts(errand)),
-    found: parked.count(errand => counts(errand)),
+    found: found.count(errand => counts(errand)),
   }
 }
 
@@ -74,7 +74,7 @@ pub fn Trial.of(plan: Plan) -> Trial {
   claim result.plan == plan
 
   // Each of the day's errands is counted once by how it ended, once by means and once by door.
-  claim ended.parked + ended.found_nothing + ended.priced_out + result.looking == errands.size
+  claim ended.found_space + ended.gave_up + ended.priced_out + result.looking == errands.size
   claim result.by_means.sum(share => share.errands) == errands.size
   claim result.by_door.sum(share => share.errands) == errands.size
   claim every means: Means {
@@ -86,16 +86,16 @@ pub fn Trial.of(plan: Plan) -> Trial {
   }
 
   // So is each one that found a space.
-  claim result.by_means.sum(share => share.found) == ended.parked
-  claim result.by_door.sum(share => share.found) == ended.parked
+  claim result.by_means.sum(share => share.found) == ended.found_space
+  claim result.by_door.sum(share => share.found) == ended.found_space
 
   var downtown = Downtown(), circling = 0, driving = 0
-  var came = List<Errand>(), parked = List<Errand>()
+  var came = List<Errand>(), found = List<Errand>()
   plan.put_on(edit downtown)
   ticks = first_day()
   for at, arrivals in ticks {
     invariant came == ticks[..at].flat_map(errands_of) and came.size == downtown.errands
-    invariant parked.size == downtown.outcomes.parked
+    invariant found.size == downtown.outcomes.found_space
     invariant every car in downtown.town.cars {
       if car.stage is :parked(stay) { stay.since < dawn + at }
     }
@@ -104,7 +104,7 @@ pub fn Trial.of(plan: Plan) -> Trial {
     prove downtown.town.cars.count(car => car.has_just_parked(now)) == 0
     downtown.step(now, arrivals)
     came.append(errands_of(arrivals))
-    parked.append(errands_just_parked(downtown.town, now))
+    found.append(errands_just_parked(downtown.town, now))
     census = Census.of(downtown.town)
     circling += census.circling
     driving += census.driving()
@@ -116,30 +116,29 @@ pub fn Trial.of(plan: Plan) -> Trial {
     driving,
     outcomes: downtown.outcomes,
     looking: downtown.town.searching() + downtown.waiting.count(Driver.has_errand),
-    by_means: shares_by_means(came, parked),
-    by_door: shares_by_door(came, parked),
+    by_means: shares_by_means(came, found),
+    by_door: shares_by_door(came, found),
   }
 }
 
-fn shares_by_means(came: [Errand], parked: [Errand]) -> List<Share> {
-  claim adds_up(result, came, parked)
+fn shares_by_means(came: [Errand], found: [Errand]) -> List<Share> {
+  claim adds_up(result, came, found)
 
   proof counts_add_up(came)
-  proof counts_add_up(parked)
-  Means.all.map(means => Share.of(came, parked, errand => Means.of(errand) == means))
+  proof counts_add_up(found)
+  Means.all.map(means => Share.of(came, found, errand => Means.of(errand) == means))
 }
 
-fn shares_by_door(came: [Errand], parked: [Errand]) -> List<Share> {
-  claim adds_up(result, came, parked)
+fn shares_by_door(came: [Errand], found: [Errand]) -> List<Share> {
+  claim adds_up(result, came, found)
 
   proof counts_add_up(came)
-  proof counts_add_up(parked)
-  Door.all.map(door => Share.of(came, parked, errand => Door.of(errand) == door))
+  proof counts_add_up(found)
+  Door.all.map(door => Share.of(came, found, errand => Door.of(errand) == door))
 }
 
-spec fn adds_up(shares: [Share], came: [Errand], parked: [Errand]) -> Bool {
-  shares.sum(share => share.errands) == came.size
-    and shares.sum(share => share.found) == parked.size
+spec fn adds_up(shares: [Share], came: [Errand], found: [Errand]) -> Bool {
+  shares.sum(share => share.errands) == came.size and shares.sum(share => share.found) == found.size
 }
 
 // Returns who reaches the edge of town in each tick. They're the running town's own drivers.

@@ -7,10 +7,10 @@ fn endings(plan: Plan) -> (Int, Int, Int, Int) {
   outcomes = trial.outcomes
   expect trial.by_means.map(share => share.errands) == [1142, 1105, 689]
   expect trial.by_door.map(share => share.errands) == [343, 639, 180, 304, 1470]
-  expect trial.by_means.sum(share => share.found) == outcomes.parked
-  expect trial.by_door.sum(share => share.found) == outcomes.parked
-  expect outcomes.parked + outcomes.found_nothing + outcomes.priced_out + trial.looking == 2936
-  (outcomes.parked, outcomes.found_nothing, outcomes.priced_out, trial.looking)
+  expect trial.by_means.sum(share => share.found) == outcomes.found_space
+  expect trial.by_door.sum(share => share.found) == outcomes.found_space
+  expect outcomes.found_space + outcomes.gave_up + outcomes.priced_out + trial.looking == 2936
+  (outcomes.found_space, outcomes.gave_up, outcomes.priced_out, trial.looking)
 }
 
 test "a plan that's left alone meets the same day as the running town's twin" {

@@ -45,5 +45,5 @@ test "no two cars are ever drawn in one space" (door: streets.Space, seed: u8) {
     }
   }
 
-  expect downtown.outcomes.parked > 7
+  expect downtown.outcomes.found_space > 7
 }
