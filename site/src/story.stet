@@ -12,19 +12,24 @@ const names: List<Text> = [
   "Wen", "Yusuf", "Zoe",
 ]
 
-pub data Story { name: Text, plan: Text, status: Text, thought: Text? }
+pub data Story { name: Text, errand: Text, status: Text, thought: Text? }
 
 pub fn Story.of(car: Car) -> Story {
   name = names[car.driver.number % names.size]
   errand = car.driver.errand else {
     status = if car.stage is :gone { "Gone." } else { "Passing through." }
-    return Story { name, plan: "Has no errand downtown.", status, thought: none }
+    return Story { name, errand: "Has no errand downtown.", status, thought: none }
   }
 
-  Story { name, plan: plan(errand), status: status(car, errand), thought: thought(car, errand) }
+  Story {
+    name,
+    errand: describe(errand),
+    status: status(car, errand),
+    thought: thought(car, errand),
+  }
 }
 
-fn plan(errand: Errand) -> Text {
+fn describe(errand: Errand) -> Text {
   place = districts.use_of(streets.block_of(errand.door)).place
   (budget, walk) = (words.dollars(errand.budget), words.distance(errand.tolerance))
   "Came for {place}, for {words.duration(errand.minutes)}. Can pay {budget}, and will walk {walk}."

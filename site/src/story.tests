@@ -10,7 +10,7 @@ test "a visitor's story follows them from the road to a space, and home" {
   id = town.admit(visitor(shopping, number: 27))
   expect Story.of(town.cars[id]) == Story {
     name: "Carmen",
-    plan: "Came for the shops, for 1 h 30 min. Can pay $3, and will walk 100 m.",
+    errand: "Came for the shops, for 1 h 30 min. Can pay $3, and will walk 100 m.",
     status: "On the way.",
     thought: none,
   }

@@ -15,7 +15,7 @@ pub view DriverCard(story: Story) {
         <Icon name={icons.x}/>
       </button>
     </header>
-    <p class="muted">{story.plan}</p>
+    <p class="muted">{story.errand}</p>
     <p class="status-line">{story.status}</p>
     if story.thought is some(thought) { <p class="thought">"“{thought}”"</p> }
     <ul aria-label="What the driver has seen">

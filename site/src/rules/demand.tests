@@ -27,7 +27,7 @@ test "the market is busy at noon, and the theater in the evening" {
   expect bound_for(evening, :theater) > 10 * bound_for(noon, :theater)
 }
 
-// At most one visitor arrives in a tick, so a busier plan would silently lose some.
+// At most one visitor arrives in a tick, so busier districts would silently lose some.
 test "no hour asks for more visitors than it has ticks" {
   hour = F64(each(0..48)) / 2.0
   visits = List.filled_by(streets.block_count, block => districts.use_of(block).visits_at(hour))

@@ -16,7 +16,7 @@ pub table Use | place: Str        | visits: F64 | peak: F64 | spread: F64 | stay
   theater     | "the theater"     | 78.0        | 19.5      | 2.2         | 170
 }
 
-const plan: [[Use; streets.columns]; streets.rows] = [
+const zoning: [[Use; streets.columns]; streets.rows] = [
   [:homes, :offices, :offices, :homes, :shops, :homes, :homes],
   [:offices, :hall, :offices, :park, :diners, :theater, :homes],
   [:homes, :shops, :shops, :shops, :shops, :diners, :diners],
@@ -24,7 +24,7 @@ const plan: [[Use; streets.columns]; streets.rows] = [
   [:homes, :park, :homes, :homes, :diners, :homes, :homes],
 ]
 
-pub fn use_of(block: Block) -> Use { plan[block / streets.columns][block % streets.columns] }
+pub fn use_of(block: Block) -> Use { zoning[block / streets.columns][block % streets.columns] }
 
 pub fn Use.visits_at(self, hour: F64) -> F64 { @visits * bell(hour, @peak, @spread) }
 

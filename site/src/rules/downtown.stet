@@ -173,7 +173,7 @@ fn Downtown.drive(edit self, id: CarId, now: Tick) {
       return
     }
 
-    @plan_turn(id)
+    @choose_turn(id)
   }
 
   @move_on(id, now)
@@ -201,7 +201,7 @@ fn next_speed(car: Car, room: Int) -> Size {
   min(min(car.speed + acceleration, top_speed), room.ceil_div(2))
 }
 
-fn Downtown.plan_turn(edit self, id: CarId) {
+fn Downtown.choose_turn(edit self, id: CarId) {
   require id < @town.cars.size
 
   claim moves_only(old self, self, id)

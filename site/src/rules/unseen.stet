@@ -75,8 +75,8 @@ fn drives_alike(one: Downtown, other: Downtown, id: CarId, now: Tick) {
   if trip.along < turning_point {
     moves_on_alike(one, other, id, now)
   } else if trip.lane().to().is_downtown() {
-    plans_alike(one, other, id)
-    moves_on_alike(after_plan(one, id), after_plan(other, id), id, now)
+    chooses_turn_alike(one, other, id)
+    moves_on_alike(after_choosing_turn(one, id), after_choosing_turn(other, id), id, now)
   }
 }
 
@@ -89,12 +89,12 @@ fn moves_on_alike(one: Downtown, other: Downtown, id: CarId, now: Tick) {
   _ = (after_moving_on(one, id, now), after_moving_on(other, id, now))
 }
 
-fn plans_alike(one: Downtown, other: Downtown, id: CarId) {
+fn chooses_turn_alike(one: Downtown, other: Downtown, id: CarId) {
   proved require is_same_driver(one, other, id)
 
-  claim is_same_driver(after_plan(one, id), after_plan(other, id), id)
+  claim is_same_driver(after_choosing_turn(one, id), after_choosing_turn(other, id), id)
 
-  _ = (after_plan(one, id), after_plan(other, id))
+  _ = (after_choosing_turn(one, id), after_choosing_turn(other, id))
   trip = one.town.cars[id].trip
   if trip.signal is none {
     reconsiders_alike(one, other, id)
@@ -139,9 +139,9 @@ fn after_moving_on(downtown: Downtown, id: CarId, now: Tick) -> Downtown {
   later
 }
 
-fn after_plan(downtown: Downtown, id: CarId) -> Downtown {
+fn after_choosing_turn(downtown: Downtown, id: CarId) -> Downtown {
   var later = downtown
-  later.plan_turn(id)
+  later.choose_turn(id)
   later
 }
 
