@@ -5,7 +5,7 @@ import ../rules/clock
 import ../rules/tally { Census }
 import ../session { Pace }
 import ../words
-import ./comparison { Chart, PastHour }
+import ./twin { Chart, PastHour }
 import ./driver_card { DriverCard }
 import ./plan_list { PlanList }
 

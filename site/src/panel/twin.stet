@@ -1,4 +1,4 @@
-// How the user's downtown is doing, beside the one that was left alone.
+// How the user's downtown is doing, beside its twin, which is left alone.
 import ../report { Figures }
 import ../rules/clock { Tick }
 import ../rules/history { hours_kept, readings_per_hour }
