@@ -5,13 +5,6 @@ import ./meters { Price }
 import ./streets { Lane, Point, Space, pitch }
 import ./trip { Sighting, Trip }
 
-// Drivers judge their chances by this many of the latest spaces, which is two curbs.
-const recent_spaces = 14
-
-fn recent(trip: Trip) -> [Sighting] {
-  trip.sightings[max(trip.sightings.size - recent_spaces, 0)..]
-}
-
 // ## Taking a space
 
 // What a driver makes of a space that they come up to.
@@ -57,6 +50,13 @@ fn chance_of_closer(errand: Errand, trip: Trip, walk: Int, price: Price) -> F64 
 
   // Prices tend to climb toward a busy door, so a driver who is near their limit is less hopeful.
   chance_in_time * (1.0 - (F64(errand.fee(price)) / F64(errand.budget + 1)).powi(2))
+}
+
+// Drivers judge their chances by this many of the latest spaces, which is two curbs.
+const spaces_judged_by = 14
+
+fn recent(trip: Trip) -> [Sighting] {
+  trip.sightings[max(trip.sightings.size - spaces_judged_by, 0)..]
 }
 
 // A driver who has seen nothing yet supposes that one space in four is free.
@@ -126,8 +126,11 @@ pub fn is_priced_out(errand: Errand, trip: Trip) -> Bool {
   finds_prices_too_high(errand, trip) and known_spaces(errand, trip).size == 0
 }
 
-// Two curbs in a row that cost too much tell a driver that this part of town isn't for them.
-// Gardens neither count toward those nor start the count again.
+// This many spaces in a row that cost too much, which is two curbs, tell a driver that this part of
+// town isn't for them.
+const dear_spaces_to_put_off = 14
+
+// Gardens neither count toward the spaces that cost too much, nor start the count again.
 pub fn finds_prices_too_high(errand: Errand, trip: Trip) -> Bool {
   spec prices = trip.sightings.filter_map(seen => seen.look.price())
 
@@ -144,7 +147,7 @@ pub fn finds_prices_too_high(errand: Errand, trip: Trip) -> Bool {
     price = seen.look.price() else continue
     if errand.can_afford(price) { return false }
     too_dear += 1
-    if too_dear == recent_spaces { return true }
+    if too_dear == dear_spaces_to_put_off { return true }
   }
 
   false
