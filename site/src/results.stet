@@ -1,8 +1,9 @@
 // What the table of plans says: its rows, its columns and the figure in each cell.
 import csv
+import ./rules/districts { Destination }
 import ./rules/shelf { Named }
 import ./rules/tally
-import ./rules/trial { Door, Means, Share, Trial }
+import ./rules/trial { Means, Share, Trial }
 import ./words
 
 // This stands over the rows' labels.
@@ -18,7 +19,7 @@ pub type Row =
   | takings
   | gardens
   | by_means(Means)
-  | by_door(Door)
+  | by_destination(Destination)
 
 pub const rows: List<Row> = [
   Row.circling,
@@ -31,25 +32,25 @@ pub const rows: List<Row> = [
   :gardens,
 ]
   + Means.all.map(means => Row.by_means(means))
-  + Door.all.map(door => Row.by_door(door))
+  + Destination.all.map(destination => Row.by_destination(destination))
 
 pub table Row.label(self) -> Str {
-  :circling        => "Circling"
-  :found_space     => "Found a space"
-  :gave_up         => "Gave up looking"
-  :priced_out      => "Priced out"
-  :looking         => "Still looking"
-  :walk            => "Average walk"
-  :takings         => "Meters took"
-  :gardens         => "Gardens"
-  :by_means(means) => means.label
-  :by_door(door)   => door.label
+  :circling                    => "Circling"
+  :found_space                 => "Found a space"
+  :gave_up                     => "Gave up looking"
+  :priced_out                  => "Priced out"
+  :looking                     => "Still looking"
+  :walk                        => "Average walk"
+  :takings                     => "Meters took"
+  :gardens                     => "Gardens"
+  :by_means(means)             => means.label
+  :by_destination(destination) => destination.label
 }
 
 pub table Row.heading_above(self) -> Str? {
-  :by_means(:low) => "Found a space, by what they can pay for an hour"
-  :by_door(:hall) => "Found a space, by where they were going"
-  else            => none
+  :by_means(:low)        => "Found a space, by what they can pay for an hour"
+  :by_destination(:hall) => "Found a space, by where they were going"
+  else                   => none
 }
 
 pub fn Row.figure(self, trial: Trial) -> Text {
@@ -63,7 +64,7 @@ pub fn Row.figure(self, trial: Trial) -> Text {
     :takings => words.takings(trial.outcomes)
     :gardens => trial.plan.garden_count().with_commas()
     :by_means(means) => percent_found(trial.by_means[Int(means)])
-    :by_door(door) => percent_found(trial.by_door[Int(door)])
+    :by_destination(destination) => percent_found(trial.by_destination[Int(destination)])
   }
 }
 

@@ -19,19 +19,12 @@ pub fn css_color(price: Price) -> CssColor {
   CssColor { red: u8.wrap(packed), green: u8.wrap(packed >> 8), blue: u8.wrap(packed >> 16) }
 }
 
-table landmark(use: districts.Use) -> Str? {
-  :hall    => "City Hall"
-  :market  => "Market"
-  :library => "Library"
-  :theater => "Theater"
-  else     => none
-}
-
 pub view Tags(camera: Camera2d, pointed_at: Block?) {
   for block, meter in session.report.meters key block {
     place = (layout.block_center(block) - camera.top_left) / camera.size * 100
+    destination = districts.destination_at(block)
     <div class="tag" style.left="{F64(place.x)}%" style.top="{F64(place.y)}%">
-      if landmark(districts.use_of(block)) is some(name) { <span class="landmark">{name}</span> }
+      if destination is not :elsewhere { <span class="landmark">{destination.label}</span> }
       if meter.price > 0 or meter.is_automatic { <PriceTag meter={meter}/> }
       if pointed_at == block {
         <span class="fullness">{fullness(session.report.occupancies[block])}</span>

@@ -26,6 +26,25 @@ const zoning: [[Use; streets.columns]; streets.rows] = [
 
 pub fn use_of(block: Block) -> Use { zoning[block / streets.columns][block % streets.columns] }
 
+// The four landmarks, and every other block.
+pub table Destination | label: Str {
+  hall                | "City Hall"
+  market              | "Market"
+  library             | "Library"
+  theater             | "Theater"
+  elsewhere           | "Elsewhere"
+}
+
+pub fn destination_at(block: Block) -> Destination {
+  match use_of(block) {
+    :hall => :hall
+    :market => :market
+    :library => :library
+    :theater => :theater
+    else => :elsewhere
+  }
+}
+
 pub fn Use.visits_at(self, hour: F64) -> F64 { @visits * bell(hour, @peak, @spread) }
 
 // Through traffic has a rush hour in the morning and another in the evening.

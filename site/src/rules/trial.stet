@@ -2,7 +2,7 @@
 // midnight.
 import ./clock { Tick }
 import ./demand { Demand }
-import ./districts
+import ./districts { Destination }
 import ./downtown { Downtown }
 import ./driver { Driver, Errand }
 import ./plan { Plan }
@@ -25,23 +25,8 @@ fn Means.of(errand: Errand) -> Means {
   if errand.can_afford(500) { :high } else if errand.can_afford(200) { :middling } else { :low }
 }
 
-// The block that an errand's door is on.
-pub table Door | label: Str {
-  hall         | "City Hall"
-  market       | "Market"
-  library      | "Library"
-  theater      | "Theater"
-  elsewhere    | "Elsewhere"
-}
-
-fn Door.of(errand: Errand) -> Door {
-  match districts.use_of(streets.block_of(errand.door)) {
-    :hall => :hall
-    :market => :market
-    :library => :library
-    :theater => :theater
-    else => :elsewhere
-  }
+fn destination_of(errand: Errand) -> Destination {
+  districts.destination_at(streets.block_of(errand.door))
 }
 
 // How many errands there were of some kind, and how many of those found a space.
@@ -56,7 +41,7 @@ fn Share.of(came: [Errand], found: [Errand], counts: fn(Errand) -> Bool) -> Shar
 
 // `circling` and `driving` add up the ticks that each car spent so. `looking` is those who were
 // still searching, or waiting to come in, at midnight. The shares are in the order of `Means.all`
-// and `Door.all`.
+// and `Destination.all`.
 pub data Trial {
   plan: Plan,
   circling: Int,
@@ -64,7 +49,7 @@ pub data Trial {
   outcomes: Outcomes,
   looking: Int,
   by_means: List<Share>,
-  by_door: List<Share>,
+  by_destination: List<Share>,
 }
 
 pub fn Trial.of(plan: Plan) -> Trial {
@@ -73,21 +58,23 @@ pub fn Trial.of(plan: Plan) -> Trial {
 
   claim result.plan == plan
 
-  // Each of the day's errands is counted once by how it ended, once by means and once by door.
+  // Each of the day's errands is counted once by how it ended, once by means and once by
+  // destination.
   claim ended.found_space + ended.gave_up + ended.priced_out + result.looking == errands.size
   claim result.by_means.sum(share => share.errands) == errands.size
-  claim result.by_door.sum(share => share.errands) == errands.size
+  claim result.by_destination.sum(share => share.errands) == errands.size
   claim every means: Means {
     result.by_means[Int(means)].errands == errands.count(errand => Means.of(errand) == means)
   }
 
-  claim every door: Door {
-    result.by_door[Int(door)].errands == errands.count(errand => Door.of(errand) == door)
+  claim every destination: Destination {
+    result.by_destination[Int(destination)].errands
+      == errands.count(errand => destination_of(errand) == destination)
   }
 
   // So is each one that found a space.
   claim result.by_means.sum(share => share.found) == ended.found_space
-  claim result.by_door.sum(share => share.found) == ended.found_space
+  claim result.by_destination.sum(share => share.found) == ended.found_space
 
   var downtown = Downtown(), circling = 0, driving = 0
   var came = List<Errand>(), found = List<Errand>()
@@ -117,7 +104,7 @@ pub fn Trial.of(plan: Plan) -> Trial {
     outcomes: downtown.outcomes,
     looking: downtown.town.searching() + downtown.waiting.count(Driver.has_errand),
     by_means: shares_by_means(came, found),
-    by_door: shares_by_door(came, found),
+    by_destination: shares_by_destination(came, found),
   }
 }
 
@@ -129,12 +116,14 @@ fn shares_by_means(came: [Errand], found: [Errand]) -> List<Share> {
   Means.all.map(means => Share.of(came, found, errand => Means.of(errand) == means))
 }
 
-fn shares_by_door(came: [Errand], found: [Errand]) -> List<Share> {
+fn shares_by_destination(came: [Errand], found: [Errand]) -> List<Share> {
   claim adds_up(result, came, found)
 
   proof counts_add_up(came)
   proof counts_add_up(found)
-  Door.all.map(door => Share.of(came, found, errand => Door.of(errand) == door))
+  Destination.all.map(
+    destination => Share.of(came, found, errand => destination_of(errand) == destination)
+  )
 }
 
 spec fn adds_up(shares: [Share], came: [Errand], found: [Errand]) -> Bool {
@@ -161,10 +150,12 @@ fn errands_just_parked(town: Town, now: Tick) -> List<Errand> {
   errands
 }
 
-// Each errand has just one kind of means, and one door.
+// Each errand has just one kind of means, and one destination.
 proof fn counts_add_up(errands: [Errand]) {
   claim Means.all.sum(means => errands.count(errand => Means.of(errand) == means)) == errands.size
-  claim Door.all.sum(door => errands.count(errand => Door.of(errand) == door)) == errands.size
+  claim Destination.all.sum(
+    destination => errands.count(errand => destination_of(errand) == destination)
+  ) == errands.size
 
   if errands.size > 0 { counts_add_up(errands[1..]) }
 }

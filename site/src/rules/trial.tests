@@ -6,9 +6,9 @@ fn endings(plan: Plan) -> (Int, Int, Int, Int) {
   trial = Trial.of(plan)
   outcomes = trial.outcomes
   expect trial.by_means.map(share => share.errands) == [1142, 1105, 689]
-  expect trial.by_door.map(share => share.errands) == [343, 639, 180, 304, 1470]
+  expect trial.by_destination.map(share => share.errands) == [343, 639, 180, 304, 1470]
   expect trial.by_means.sum(share => share.found) == outcomes.found_space
-  expect trial.by_door.sum(share => share.found) == outcomes.found_space
+  expect trial.by_destination.sum(share => share.found) == outcomes.found_space
   expect outcomes.found_space + outcomes.gave_up + outcomes.priced_out + trial.looking == 2936
   (outcomes.found_space, outcomes.gave_up, outcomes.priced_out, trial.looking)
 }
