@@ -1,34 +1,30 @@
 // What the table of plans says: its rows, its columns and the figure in each cell.
 import csv
+import ./measures { Measure }
 import ./rules/districts { Destination }
 import ./rules/shelf { Named }
 import ./rules/tally
 import ./rules/trial { Means, Share, Trial }
-import ./words
 
 // This stands over the rows' labels.
 pub const corner = "Plan"
 
 pub type Row =
   | circling
-  | found_space
-  | gave_up
-  | priced_out
+  | measure(Measure)
   | looking
-  | walk
-  | takings
   | gardens
   | by_means(Means)
   | by_destination(Destination)
 
 pub const rows: List<Row> = [
   Row.circling,
-  :found_space,
-  :gave_up,
-  :priced_out,
+  :measure(:found_space),
+  :measure(:gave_up),
+  :measure(:priced_out),
   :looking,
-  :walk,
-  :takings,
+  :measure(:walk),
+  :measure(:takings),
   :gardens,
 ]
   + Means.all.map(means => Row.by_means(means))
@@ -36,12 +32,8 @@ pub const rows: List<Row> = [
 
 pub table Row.label(self) -> Str {
   :circling                    => "Circling"
-  :found_space                 => "Found a space"
-  :gave_up                     => "Gave up looking"
-  :priced_out                  => "Priced out"
+  :measure(measure)            => measure.label
   :looking                     => "Still looking"
-  :walk                        => "Average walk"
-  :takings                     => "Meters took"
   :gardens                     => "Gardens"
   :by_means(means)             => means.label
   :by_destination(destination) => destination.label
@@ -56,12 +48,8 @@ pub table Row.heading_above(self) -> Str? {
 pub fn Row.figure(self, trial: Trial) -> Text {
   match self {
     :circling => "{tally.percent(trial.circling, trial.driving)}%"
-    :found_space => trial.outcomes.found_space.with_commas()
-    :gave_up => trial.outcomes.gave_up.with_commas()
-    :priced_out => trial.outcomes.priced_out.with_commas()
+    :measure(measure) => measure.figure(trial.outcomes)
     :looking => trial.looking.with_commas()
-    :walk => words.average_walk(trial.outcomes)
-    :takings => words.takings(trial.outcomes)
     :gardens => trial.plan.garden_count().with_commas()
     :by_means(means) => percent_found(trial.by_means[Int(means)])
     :by_destination(destination) => percent_found(trial.by_destination[Int(destination)])

@@ -35,7 +35,7 @@ test "gardens on the Market's north curb cost a few drivers their space" {
   }
 
   tried = Trial.of(planted)
-  expect [Row.gardens, :found_space, :gave_up].map(row => row.figure(tried))
+  expect [Row.gardens, :measure(:found_space), :measure(:gave_up)].map(row => row.figure(tried))
     == ["7", "2,822", "102"]
 }
 

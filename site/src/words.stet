@@ -1,6 +1,5 @@
 // How the page writes times, money and distances.
 import ./rules/clock { Tick }
-import ./rules/tally { Outcomes }
 
 pub fn time_of_day(now: Tick) -> Text {
   minutes = now % clock.ticks_per_day / clock.ticks_per_minute
@@ -33,11 +32,6 @@ expect [0, 75, 100, 205, 123_400].map(price) == ["Free", "75¢", "$1", "$2.05", 
 pub fn distance(decimeters: Int) -> Text { "{(decimeters + 5) / 10} m" }
 
 expect distance(725) == "73 m"
-
-pub fn average_walk(outcomes: Outcomes) -> Text { outcomes.average_walk().map(distance) else "–" }
-
-// This is to the nearest dollar.
-pub fn takings(outcomes: Outcomes) -> Text { dollars((outcomes.takings + 50) / 100 * 100) }
 
 pub fn duration(minutes: Int) -> Text {
   if minutes < 60 { return "{minutes} min" }

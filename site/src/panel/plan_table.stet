@@ -56,15 +56,15 @@ view Figures(columns: List<Column>) {
     tabindex="0"
   >
     view row(_, shown) {
-      measure = results.rows[shown.record.at]
-      if measure.heading_above() is some(heading) {
+      result_row = results.rows[shown.record.at]
+      if result_row.heading_above() is some(heading) {
         <tr class="heading"><th colspan={columns.size + 1}><span>{heading}</span></th></tr>
       }
       <tr class="line">
-        <th scope="row">{measure.label()}</th>
+        <th scope="row">{result_row.label()}</th>
         for column in columns key column.name {
           <td>
-            if column.trial is some(tried) { {measure.figure(tried)} } else { "…" }
+            if column.trial is some(tried) { {result_row.figure(tried)} } else { "…" }
           </td>
         }
       </tr>

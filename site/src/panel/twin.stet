@@ -1,4 +1,5 @@
 // How the user's downtown is doing, beside its twin, which is left alone.
+import ../measures { Measure }
 import ../report { Figures }
 import ../rules/clock { Tick }
 import ../rules/history { hours_kept, readings_per_hour }
@@ -73,31 +74,13 @@ pub view PastHour(yours: Outcomes, untouched: Outcomes) {
   <section aria-label="The past hour">
     <h2>"The past hour"</h2>
     <dl>
-      <Figure
-        label="Found a space"
-        yours="{yours.found_space}"
-        untouched="{untouched.found_space}"
-      />
-      <Figure label="Gave up looking" yours="{yours.gave_up}" untouched="{untouched.gave_up}"/>
-      <Figure label="Priced out" yours="{yours.priced_out}" untouched="{untouched.priced_out}"/>
-      <Figure
-        label="Average walk"
-        yours={words.average_walk(yours)}
-        untouched={words.average_walk(untouched)}
-      />
-      <Figure
-        label="Meters took"
-        yours={words.takings(yours)}
-        untouched={words.takings(untouched)}
-      />
+      for measure in Measure.all {
+        <div>
+          <dt>{measure.label}</dt>
+          <dd class="figure">{measure.figure(yours)}</dd>
+          <dd class="otherwise">"left alone, {measure.figure(untouched)}"</dd>
+        </div>
+      }
     </dl>
   </section>
-}
-
-view Figure(label: Str, yours: Str, untouched: Str) {
-  <div>
-    <dt>{label}</dt>
-    <dd class="figure">{yours}</dd>
-    <dd class="otherwise">"left alone, {untouched}"</dd>
-  </div>
 }
