@@ -1,7 +1,7 @@
 // The figures that the page shows. They're taken a few times a second, so that they can be read.
 import ./rules/clock { Tick }
 import ./rules/history { History }
-import ./rules/meters { LowestPrice, Meter, Occupancy, Percent }
+import ./rules/meters { Meter, Occupancy }
 import ./rules/plan { Plan }
 import ./rules/streets
 import ./rules/tally { Census, Outcomes }
@@ -13,8 +13,6 @@ pub data Report {
   census: Census,
   meters: List<Meter>,
   occupancies: List<Occupancy>,
-  target: Percent,
-  lowest_price: LowestPrice,
   under_lowest: Int,
   plan: Plan,
   yours: Figures,
@@ -29,8 +27,6 @@ pub fn Report.of(world: World) -> Report {
     census: Census.of(study.yours.town),
     meters: study.yours.meters.blocks,
     occupancies: List.filled_by(streets.block_count, block => study.yours.town.occupancy(block)),
-    target: study.yours.meters.target,
-    lowest_price: study.yours.meters.lowest_price,
     under_lowest: study.yours.meters.count_under_lowest(),
     plan: Plan.of(study.yours),
     yours: Figures.of(study.yours.history),

@@ -63,21 +63,21 @@ view Swatches() {
 
 view Target() {
   <label class="slider">
-    <span>"Target " <b>"{session.report.target}% full"</b></span>
+    <span>"Target " <b>"{session.report.plan.target}% full"</b></span>
     <input
       type="range"
       aria-label="Target"
       min="50"
       max="95"
       step="5"
-      value={session.report.target}
+      value={session.report.plan.target}
       on.input={session.set_target(value)}
     />
   </label>
 }
 
 view Lowest() {
-  shown = words.price(session.report.lowest_price)
+  shown = words.price(session.report.plan.lowest_price)
 
   <label class="slider">
     <span>"Lowest price " <b>{shown}</b></span>
@@ -88,7 +88,7 @@ view Lowest() {
       min="0"
       max="200"
       step="25"
-      value={session.report.lowest_price}
+      value={session.report.plan.lowest_price}
       on.input={session.set_lowest_price(value)}
     />
   </label>
