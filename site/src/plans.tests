@@ -174,7 +174,7 @@ test "a plan's picture has its own prices and gardens, whatever is painted after
   // City Hall is violet, and the line of gardens runs along the north side of the Market.
   hall = css("{mixed} rect:not(.free, .automatic)")
   expect ["x", "y", "fill"].map(name => page.attribute(hall, name) else "")
-    == ["87", "87", "rgb(155 69 255)"]
+    == ["87", "87", "#9b45ffff"]
   line = page.attribute(css("{mixed} path"), "d") else ""
   expect line.starts_with("M301 225l7 0") and line.ends_with("M341 225l7 0")
 }

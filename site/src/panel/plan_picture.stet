@@ -24,7 +24,7 @@ pub view PlanPicture(plan: Plan, ...svg) {
         width={2.0 * block_radius}
         height={2.0 * block_radius}
         rx="6"
-        fill="rgb({paint.red} {paint.green} {paint.blue})"
+        fill="{paint}"
       />
     }
     <path d={garden_lines(plan)}/>

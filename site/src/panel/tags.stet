@@ -1,5 +1,6 @@
 // The labels over the map: each landmark's name, each price, and how full the block under the
 // pointer is.
+import colors { Color }
 import shading { Camera2d }
 import ../rules/districts
 import ../rules/meters { Meter, Occupancy, Price }
@@ -10,13 +11,11 @@ import ../scene/layout
 import ../session
 import ../words
 
-pub data CssColor { red: u8, green: u8, blue: u8 }
-
 // Returns the color that a price has on the map. Free parking has none there, and is gray.
-pub fn css_color(price: Price) -> CssColor {
-  if price == 0 { return CssColor { red: 184, green: 189, blue: 201 } }
+pub fn css_color(price: Price) -> Color {
+  if price == 0 { return colors.rgb(184, 189, 201) }
   packed = curbs.price_color(price).opaque().to_packed()
-  CssColor { red: u8.wrap(packed), green: u8.wrap(packed >> 8), blue: u8.wrap(packed >> 16) }
+  colors.rgb(u8.wrap(packed), u8.wrap(packed >> 8), u8.wrap(packed >> 16))
 }
 
 pub view Tags(camera: Camera2d, pointed_at: Block?) {
@@ -42,12 +41,8 @@ view PriceTag(meter: Meter) {
   paint = css_color(meter.price)
 
   if meter.is_automatic {
-    <b class="price automatic" style.border-color="rgb({paint.red} {paint.green} {paint.blue})">
-      {words.price(meter.price)}
-    </b>
+    <b class="price automatic" style.border-color="{paint}">{words.price(meter.price)}</b>
   } else {
-    <b class="price" style.background-color="rgb({paint.red} {paint.green} {paint.blue})">
-      {words.price(meter.price)}
-    </b>
+    <b class="price" style.background-color="{paint}">{words.price(meter.price)}</b>
   }
 }

@@ -51,7 +51,7 @@ view Swatches() {
       paint = tags.css_color(price)
       <button
         class="plain"
-        style.background-color="rgb({paint.red} {paint.green} {paint.blue})"
+        style.background-color="{paint}"
         aria-pressed={tools.price == price}
         on.click={tools.choose_price(price)}
       >
