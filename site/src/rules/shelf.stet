@@ -3,6 +3,8 @@ import json { Json }
 import unicode
 import ./plan { Plan, left_alone }
 
+part saved_shelf
+
 pub const most_kept = 6
 pub const longest_name = 24
 
@@ -40,49 +42,6 @@ pub type Shelf { pub readonly kept: List<Named> = [] }
   claim every later in 0..@kept.size {
     every earlier in 0..later { not is_same_name(@kept[earlier].name, @kept[later].name) }
   }
-
-pub Shelf is Json
-
-// Saved plans are read by keeping each again, so they meet the same rules as those that are typed.
-pub Shelf is StandIn {
-  fn stand_in(self) -> List<Named> { copy @kept }
-
-  fn from_stand_in(take saved: List<Named>) -> Shelf? { Shelf.of(saved) }
-}
-
-fn Shelf.of(saved: [Named]) -> Shelf? {
-  // A list that opens has all its plans, in their order.
-  claim if result is some(opened) {
-    opened.kept.size == saved.size
-      and every at, named in saved { opened.kept[at].plan == named.plan }
-  }
-
-  var shelf = Shelf()
-  for named in saved {
-    name = if is_tidy(named.name) {
-      named.name
-    } else {
-      try unused_name(named.name, saved.filter(other => is_tidy(other.name)) + shelf.kept[..])
-    }
-
-    shelf.keep(name, named.plan, false) catch _ { return none }
-  }
-
-  shelf
-}
-
-fn is_tidy(name: Str) -> Bool { tidied(name) == unicode.trim(name) }
-
-// A name may have been saved with its inner spaces as they were typed. If tidying it makes it the
-// same as another, it gets a number, as in "Left alone (2)".
-fn unused_name(saved: Str, others: [Named]) -> Text? {
-  name = tidied(saved)
-  stem = unicode.first_graphemes(name, longest_name - " (2)".size)
-  choices = [name] + List.filled_by(most_kept, k => tidied("{stem} ({k + 2})"))
-  choices.first_where(
-    choice => not is_reserved(choice) and not others.any(other => is_same_name(other.name, choice))
-  )
-}
 
 pub fn Shelf.new() -> Shelf { Shelf {} }
 
