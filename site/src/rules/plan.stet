@@ -81,7 +81,9 @@ pub fn Plan.put_on(self, edit downtown: Downtown) {
     if charge is :painted(price) {
       downtown.meters.paint(block, price)
     } else if not downtown.meters.blocks[block].is_automatic {
-      downtown.meters.paint(block, @lowest_price)
+      // `automate` would keep a painted price that's over the lowest, and that's no part of this
+      // plan.
+      downtown.meters.paint(block, 0)
       downtown.meters.automate(block)
     }
   }
