@@ -1,5 +1,5 @@
 // Each shape is a function that gives a point's distance from its edge, which is negative inside.
-import shading { Vec2, modulo, saturate }
+import shading { Vec2, modulo }
 
 pub fn box(point: Vec2, half_size: Vec2, corner: F32) -> F32 {
   beyond = point.abs() - half_size + corner
@@ -9,9 +9,4 @@ pub fn box(point: Vec2, half_size: Vec2, corner: F32) -> F32 {
 // This is a stripe of the given width around each multiple of `period`.
 pub fn stripes(x: F32, period: F32, width: F32) -> F32 {
   (modulo(x + period / 2, period) - period / 2).abs() - width / 2
-}
-
-pub fn segment(point: Vec2, from: Vec2, to: Vec2) -> F32 {
-  line = to - from
-  (point - from - line * saturate((point - from).dot(line) / max(line.dot(line), 0.0001))).length()
 }
