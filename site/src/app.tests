@@ -1,6 +1,7 @@
 import test_tabs { BrowserTab, css, open_tab, wait }
+import ./rules/helpers { market }
 import ./rules/tally { Outcomes }
-import ./tab { open_town, sweep }
+import ./tab { cars_now, open_town, paint_all, past_hour, sweep_curbs, use_tool }
 import ./world { World }
 
 with test_tabs
@@ -48,8 +49,7 @@ test "the past hour's figures compare the user's downtown with the one that's le
   page = open_town()
   expect page.attribute(css("polyline.yours"), "points")
     == page.attribute(css("polyline.untouched"), "points")
-  page.click("$3")
-  page.click("Paint all")
+  paint_all(page, "$3")
   page.click("Skip an hour")
   expect page.texts(css(".timekeeper strong")) == ["12:30 pm"]
 
@@ -85,16 +85,14 @@ fn figures(before: Outcomes, after: Outcomes) -> List<Text> {
 fn figures_after_three_hours(page: BrowserTab) -> List<Text> {
   for _ in 0..3 { page.click("Skip an hour") }
   expect page.texts(css(".timekeeper strong")) == ["2:30 pm"]
-  page.texts(css(".key b"))[..1] + page.texts(css(".figure"))[..3]
+  [cars_now(page).circling] + past_hour(page).endings()
 }
 
 test "nobody is priced out of a town that's all gardens" {
   set_time_limit(10m)
   page = open_town()
-  page.click(each("$8", "Free"))
-  page.click("Paint all")
-  page.click("Garden")
-  page.click("Paint all")
+  paint_all(page, each("$8", "Free"))
+  paint_all(page, "Garden")
   expect figures_after_three_hours(page) == ["314", "0", "109", "0"]
   expect page.texts(css(".headline strong")) == ["45%"]
 }
@@ -103,30 +101,27 @@ test "nobody is priced out by a Market that's all gardens" {
   set_time_limit(10m)
   page = open_town()
   page.click(each("$8", "Free"))
-  sweep(page, (324.0, 252.0), (324.0, 252.0))
+  use_tool(page, market)
   page.click("Garden")
-  sweep(page, (293.0, 252.0), (355.0, 252.0))
-  sweep(page, (324.0, 221.0), (324.0, 283.0))
+  sweep_curbs(page, market)
   expect figures_after_three_hours(page) == ["65", "201", "3", "0"]
 }
 
 test "automatic prices with no gardens price some drivers out" {
   set_time_limit(10m)
   page = open_town()
-  page.click("Automatic")
-  page.click("Paint all")
+  paint_all(page, "Automatic")
   expect figures_after_three_hours(page) == ["23", "202", "4", "42"]
-  expect page.texts(css(".figure")).last() == "$469"
+  expect past_hour(page).takings == "$469"
 }
 
 test "after a whole day of automatic prices, the panel has each figure under its own label" {
   set_time_limit(15m)
   page = open_town()
-  tab.paint_all(page, "Automatic")
+  paint_all(page, "Automatic")
   for _ in 0..24 { page.click("Skip an hour") }
   expect page.texts(css("[role=timer] *")) == ["11:30 am", "Day 2"]
-  counts = page.texts(css(".key b"))
-  expect (counts[0], counts[3]) == ("29", "383")
+  expect cars_now(page).circling == "29" and cars_now(page).parked == "383"
   expect page.texts(css(".tag:has(.landmark) > *"))
     == ["City Hall", "$5.50", "Theater", "Free", "Library", "Free", "Market", "$2.75"]
   expect page.texts(css("dt, .figure")).chunks(2).map(line => line.join(": ")) == [

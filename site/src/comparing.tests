@@ -1,6 +1,10 @@
 import csv
 import test_tabs { BrowserTab, becomes_true, css, wait }
-import ./tab { keep_as, open_town, paint_all, sweep }
+import ./rules/helpers { market }
+import ./tab {
+  blocks_costing, cars_now, click_map, keep_as, north_curb_of, open_town, paint_all, past_hour,
+  plan_names, reopen, saved_long_ago, use_tool,
+}
 
 with test_tabs
 
@@ -51,8 +55,7 @@ test "three plans are compared over the same day, and are the same after a reloa
     ]
 
     expect page.has_text(css("dialog"), "It's one made-up day, so a point either way may be luck.")
-    page.reload()
-    wait(300ms)
+    reopen(page)
   }
 }
 
@@ -65,12 +68,11 @@ test "a lowest price that no block uses makes a different plan, and changes no f
   expect names(page) == ["Left alone", "On the map"] and column(page, 2) == column(page, 1)
 
   for button in ["Back to the town", "Price", "50¢"] { page.click(button) }
-  sweep(page, (324.0, 252.0), (324.0, 252.0))
+  use_tool(page, market)
   page.click("Skip an hour")
   expect page.texts(css(".price")) == ["50¢"]
   expect page.texts(css(".tag:has(.price) .landmark")) == ["Market"]
-  past_hour = page.texts(css(".figure"))
-  expect past_hour[0] == "208" and past_hour[4] == "$14"
+  expect past_hour(page).found_space == "208" and past_hour(page).takings == "$14"
 }
 
 test "a plan's lowest price is kept, compared and put on the map" {
@@ -86,8 +88,7 @@ test "a plan's lowest price is kept, compared and put on the map" {
     expect names(page) == ["Left alone", "Fifty"]
     expect column(page, 2)
       == "8% | 2,559 | 10 | 355 | 12 | 55 m | $6,523 | 0 | 77% | 90% | 99% | 79% | 80% | 97% | 78% | 93%"
-    page.reload()
-    wait(300ms)
+    reopen(page)
   }
 
   expect page.name_of(css("li:last-child .picture"))
@@ -96,8 +97,8 @@ test "a plan's lowest price is kept, compared and put on the map" {
   expect page.value("Lowest price") == "50"
   expect page.texts(css(".price.automatic")) == List.filled(35, Text("50¢"))
   for _ in 0..2 { page.click("Skip an hour") }
-  expect tab.blocks_costing(page, "50¢") == 24 and page.texts(css(".price"))[25] == "$3.50"
-  expect page.texts(css(".key b"))[3] == "445"
+  expect blocks_costing(page, "50¢") == 24 and page.texts(css(".price"))[market] == "$3.50"
+  expect cars_now(page).parked == "445"
 
   page.click("Put on the map: Left alone")
   expect page.count(css("dialog")) == 0 and page.value("Lowest price") == "0"
@@ -119,23 +120,9 @@ test "the map's column is tried with the map's own target and lowest price" {
 test "a plan that was kept before there was a lowest price is still there, and has it at Free" {
   set_time_limit(15m)
   page = open_town()
-
-  // This is just what the page used to save.
-  charges = List.filled(35, Text(`"automatic"`)).join(",")
-  gardens = List.filled(980, Text("false")).join(",")
-  page.store(
-    :local,
-    "plans",
-    `[{"name":"Auto","plan":{"charges":[`
-      + charges
-      + `],"gardens":[`
-      + gardens
-      + `],"target":85}}]`,
-  )
-
-  page.reload()
-  wait(300ms)
-  expect tab.plan_names(page) == ["Left alone", "Auto"] and page.count(css(".plans .alert")) == 0
+  page.store(:local, "plans", "[" + saved_long_ago("Auto", `"automatic"`) + "]")
+  reopen(page)
+  expect plan_names(page) == ["Left alone", "Auto"] and page.count(css(".plans .alert")) == 0
   page.click("Put on the map: Auto")
   expect page.texts(css(".price.automatic")) == List.filled(35, Text("Free"))
   page.click("Automatic")
@@ -153,8 +140,7 @@ test "comparing leaves the running town alone, and the hour doesn't change a pla
   compare(page)
   page.click("Back to the town")
   page.click("Skip an hour")
-  past_hour = page.texts(css(".figure"))
-  expect past_hour[..3] == ["205", "3", "30"] and past_hour[4] == "$397"
+  expect past_hour(page).endings() == ["205", "3", "30"] and past_hour(page).takings == "$397"
 
   compare(page)
   expect names(page) == ["Left alone", "Auto"] and column(page, 2) == auto
@@ -169,7 +155,7 @@ test "the map's column follows its gardens, and is blank until the new ones have
   set_time_limit(15m)
   page = open_town()
   page.click("Garden")
-  sweep(page, (324.0, 221.0), (324.0, 221.0))
+  click_map(page, north_curb_of(market))
   compare(page)
   expect column(page, 2).contains("% | 2,822 | 102 |") and column(page, 2).contains("$0 | 7 |")
 
@@ -273,5 +259,5 @@ test "the keys alone keep a plan, read across its table, download it and delete 
 
   for _ in 0..5 { page.press("tab") }
   for name in ["enter", "tab", "enter"] { page.press(name) }
-  expect tab.plan_names(page) == ["Left alone"] and page.is_focused(css(".plans ul"))
+  expect plan_names(page) == ["Left alone"] and page.is_focused(css(".plans ul"))
 }

@@ -1,17 +1,18 @@
 import test_tabs { BrowserTab, css, wait }
-import ./tab { keep_as, open_town, point_to }
+import ./tab { Hand, keep_as, open_town, paint_all, point_to }
 
 with test_tabs
 
 // Places are pixels from the window's top left corner.
-fn middle_of(page: BrowserTab, target: Str) -> (F64, F64) {
+fn spot_on(page: BrowserTab, target: Str) -> (F64, F64) {
   box = page.bounding_box(target)
   (box.x + box.width / 2.0, box.y + box.height / 2.0)
 }
 
-type Hand = mouse | finger
+// The keys can't click on a spot.
+type Pointer = Hand where it is not :keys
 
-fn click_at(page: BrowserTab, hand: Hand, at: (F64, F64)) {
+fn click_at(page: BrowserTab, hand: Pointer, at: (F64, F64)) {
   front = if page.count(css("dialog")) > 0 { css("dialog") } else { css("main") }
   box = page.bounding_box(front)
   (x, y) = (at.0 - box.x, at.1 - box.y)
@@ -25,11 +26,16 @@ fn click_at(page: BrowserTab, hand: Hand, at: (F64, F64)) {
   }
 }
 
+// Paints $2 everywhere, and opens the dialog that asks before making it all free again.
+fn ask_to_put_back(page: BrowserTab) {
+  for button in ["Paint all", "Put on the map: Left alone"] { page.click(button) }
+}
+
 test "a double click on Put it there leaves exactly that plan on the map" {
   set_time_limit(5m)
   page = open_town()
-  for button in ["Paint all", "Put on the map: Left alone"] { page.click(button) }
-  spot = middle_of(page, "Put it there")
+  ask_to_put_back(page)
+  spot = spot_on(page, "Put it there")
   click_at(page, :mouse, spot)
   wait(150ms)
   click_at(page, :mouse, spot)
@@ -43,7 +49,7 @@ fn state_of(page: BrowserTab) -> List<Text> {
 }
 
 // Returns the page after each way of closing a dialog by a button.
-fn close_each_dialog(hand: Hand, clicks: Int) -> List<List<Text>> {
+fn close_each_dialog(hand: Pointer, clicks: Int) -> List<List<Text>> {
   page = open_town(has_touch_screen: hand is :finger)
   page.store(:local, "plans", none)
   keep_as(page, "Mine")
@@ -55,10 +61,11 @@ fn close_each_dialog(hand: Hand, clicks: Int) -> List<List<Text>> {
     ("Keep this plan", "Replace"),
     ("Delete Mine", "Delete"),
   ].map(((opener, closer)) => {
-    for button in ["Automatic", "Paint all", "Price"] { page.click(button) }
+    paint_all(page, "Automatic")
+    page.click("Price")
     page.type("Plan's name", "Mine")
     page.click(opener)
-    spot = middle_of(page, closer)
+    spot = spot_on(page, closer)
     for _ in 0..clicks {
       click_at(page, hand, spot)
       wait(150ms)
@@ -85,7 +92,7 @@ test "the click after one that closes a dialog does nothing to the control behin
   wait(200ms)
   before = state_of(page)
   for control in ["Paint all", "Lowest price", "Garden", "Zoom in", "Skip an hour", "Plan's name"] {
-    spot = middle_of(page, control)
+    spot = spot_on(page, control)
     page.press_in("How it works", "enter")
     click_at(page, hand, spot)
     expect (control, page.count(css("dialog"))) == (control, 0)
@@ -105,8 +112,8 @@ test "only a click within half a second and 20 pixels of the closing one is igno
     (0ms, 15.0, 15.0, 1),
     (0ms, -300.0, -250.0, 1),
   ] {
-    for button in ["Paint all", "Put on the map: Left alone"] { page.click(button) }
-    spot = middle_of(page, "Put it there")
+    ask_to_put_back(page)
+    spot = spot_on(page, "Put it there")
     click_at(page, hand, spot)
     wait(time)
     click_at(page, hand, (spot.0 + east, spot.1 + south))
@@ -117,8 +124,8 @@ test "only a click within half a second and 20 pixels of the closing one is igno
 test "an ignored press drags no paint however long it's held, and the keys still work" {
   set_time_limit(5m)
   page = open_town()
-  for button in ["Paint all", "Put on the map: Left alone"] { page.click(button) }
-  click_at(page, :mouse, middle_of(page, "Put it there"))
+  ask_to_put_back(page)
+  click_at(page, :mouse, spot_on(page, "Put it there"))
   page.pointer_down()
   wait(1s)
   point_to(page, 36.0, 36.0)

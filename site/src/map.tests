@@ -1,4 +1,5 @@
 import test_tabs { BrowserTab, TestColor, css, open_tab, wait }
+import ./rules/helpers { city_hall }
 import ./rules/road
 import ./rules/streets
 import ./world { World }
@@ -88,7 +89,7 @@ test "orange threads circle City Hall, and blue ones follow through traffic" {
   look(page)
   world = World(1)
   for heading in streets.Heading.all {
-    space = clear_of_traffic(world.study.yours.town.cars, 8, heading)
+    space = clear_of_traffic(world.study.yours.town.cars, city_hall, heading)
     expect count_across(page, space, is_orange) >= 4
     expect count_across(page, streets.space_at(6, heading, 3), is_orange) == 0
   }

@@ -1,5 +1,9 @@
 import test_tabs { BrowserTab, css, open_blank_tab, role, wait }
-import ./tab { keep_as, open_town, paint_all, plan_names, sweep }
+import ./rules/helpers { city_hall, library, market }
+import ./tab {
+  blocks_costing, cars_now, click_map, keep_as, north_curb_of, open_town, paint_all, past_hour,
+  plan_names, point_to_block, reopen, saved_long_ago, sweep, sweep_curbs, use_tool,
+}
 
 with test_tabs
 
@@ -60,28 +64,28 @@ test "putting a plan on the map asks only if the map's isn't listed, and the tow
   for _ in 0..2 { page.click("Skip an hour") }
   page.type("Target", "60")
   for button in ["Price", "$8"] { page.click(button) }
-  sweep(page, (108.0, 108.0), (108.0, 108.0))
+  use_tool(page, city_hall)
   page.click("Garden")
-  sweep(page, (77.0, 252.0), (139.0, 252.0))
-  sweep(page, (108.0, 221.0), (108.0, 283.0))
+  sweep_curbs(page, library)
   page.click("Automatic")
 
   page.press_in("Put on the map: Auto", "enter")
   expect is_asking(page)
   page.press("escape")
-  tab.point_to(page, 108.0, 252.0)
+  point_to_block(page, library)
   expect page.texts(css(".price:not(.automatic)")) == ["$8"]
   expect page.is_visible("All gardens") and page.is_visible("60% full")
 
   figures = page.texts(css(".key b, .figure, .otherwise"))
   page.click("Put on the map: Auto")
   page.click("Put it there")
-  tab.point_to(page, 108.0, 252.0)
+  point_to_block(page, library)
   prices = page.texts(css(".price.automatic"))
-  expect (prices.size, prices[8], prices[25]) == (35, "Free", "$3")
+  expect (prices.size, prices[city_hall], prices[market]) == (35, "Free", "$3")
   expect not page.is_visible("All gardens") and page.value("Target") == "85"
   expect page.texts(css(".timekeeper strong")) == ["1:30 pm"]
-  expect page.texts(css(".key b, .figure, .otherwise")) == figures and figures[3] == "444"
+  expect page.texts(css(".key b, .figure, .otherwise")) == figures
+    and cars_now(page).parked == "444"
 
   page.click("Put on the map: Left alone")
   expect not is_asking(page) and page.count(css(".price")) == 0
@@ -97,9 +101,9 @@ test "a plan of gardens comes back with every parked car still there, and none p
     expect page.texts(css("li[aria-current=true] .name")) == [name]
   }
 
-  expect page.texts(css(".key b"))[3] == "366"
+  expect cars_now(page).parked == "366"
   page.click("Skip an hour")
-  expect page.texts(css(".figure"))[0] == "0"
+  expect past_hour(page).found_space == "0"
 }
 
 test "if plans can't be saved, the page says so, and they can still be used" {
@@ -159,11 +163,11 @@ test "a plan's picture has its own prices and gardens, whatever is painted after
   set_time_limit(5m)
   page = open_town()
   page.click("$8")
-  sweep(page, (108.0, 108.0), (108.0, 108.0))
+  use_tool(page, city_hall)
   page.click("Automatic")
   sweep(page, (36.0, 36.0), (108.0, 36.0))
   page.click("Garden")
-  sweep(page, (324.0, 221.0), (324.0, 221.0))
+  click_map(page, north_curb_of(market))
   keep_as(page, "Mixed")
   paint_all(page, "Garden")
 
@@ -209,13 +213,12 @@ test "plans that were kept under twin names are all still there, and each is its
     kept.replace("$1", "Left  alone").replace("$2", "A  b").replace("$3", "a b"),
   )
 
-  page.reload()
-  wait(300ms)
+  reopen(page)
   expect alerts(page) == []
     and plan_names(page) == ["Left alone", "Left alone (2)", "A b (2)", "a b"]
   for (name, price) in [("Left alone (2)", "$1"), ("A b (2)", "$2"), ("a b", "$3")] {
     page.click("Put on the map: {name}")
-    expect tab.blocks_costing(page, price) == 35
+    expect blocks_costing(page, price) == 35
   }
 
   for button in ["Delete a b", "Delete"] { page.click(button) }
@@ -223,30 +226,18 @@ test "plans that were kept under twin names are all still there, and each is its
   expect alerts(page) == [] and plan_names(page) == ["Left alone", "Left alone (2)", "A b (2)"]
 }
 
-// This is just what the page saved for one price everywhere, before there was a lowest price.
-fn saved_long_ago(name: Str, cents: Int) -> Text {
-  charges = List.filled(35, `{"painted":` + "{cents}" + `}`).join(",")
-  gardens = List.filled(980, Text("false")).join(",")
-  `{"name":"`
-    + name
-    + `","plan":{"charges":[`
-    + charges
-    + `],"gardens":[`
-    + gardens
-    + `],"target":85}}`
-}
-
 test "a list that has twin names and no lowest prices opens with no warning" {
   set_time_limit(5m)
   page = open_town()
   old_plans = [
-    saved_long_ago("Left  alone", 100), saved_long_ago("A  b", 200), saved_long_ago("a b", 300),
+    saved_long_ago("Left  alone", `{"painted":100}`),
+    saved_long_ago("A  b", `{"painted":200}`),
+    saved_long_ago("a b", `{"painted":300}`),
   ]
   page.store(:local, "plans", "[{old_plans.join(",")}]")
-  page.reload()
-  wait(300ms)
+  reopen(page)
   expect plan_names(page) == ["Left alone", "Left alone (2)", "A b (2)", "a b"]
   expect alerts(page) == []
   page.click("Put on the map: A b (2)")
-  expect tab.blocks_costing(page, "$2") == 35
+  expect blocks_costing(page, "$2") == 35
 }

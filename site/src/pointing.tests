@@ -1,5 +1,8 @@
 import test_tabs { BrowserTab, css, wait }
-import ./tab { brightness, color_of, keep_as, land, look, open_town, point_to, slide, sweep }
+import ./tab {
+  brightness, click_map, color_of, keep_as, land, look, open_automatic_town, open_town, paint_all,
+  point_to, slide,
+}
 
 with test_tabs
 
@@ -39,7 +42,7 @@ test "every tool does the same from the keyboard as from the mouse" {
   for k, tool in tools.Tool.all {
     before = readings(by_keys)
     by_mouse.click(tool.label)
-    sweep(by_mouse, (324.0, 294.0), (324.0, 294.0))
+    click_map(by_mouse, (324.0, 294.0))
     press_all(by_keys, "{k + 1} space")
     expect readings(by_keys) == readings(by_mouse)
     expect readings(by_keys) != before
@@ -96,18 +99,21 @@ test "the right button paints nothing, and a drag with Follow in hand only moves
 // These tests work along the north curbs of the middle row, which are this far south.
 const curb_y = 148.0
 
-fn middle_of(column: Int) -> F64 { 72.0 * F64(column) + 36.0 }
+fn column_x(column: Int) -> F64 { 72.0 * F64(column) + 36.0 }
 
 // Every block costs $5 and is all gardens, so that each brush has something to change.
 fn start_afresh(page: BrowserTab) {
-  for button in ["Price", "$5", "Paint all", "Garden", "Plant", "Paint all"] { page.click(button) }
+  page.click("Price")
+  paint_all(page, "$5")
+  page.click("Garden")
+  paint_all(page, "Plant")
 }
 
 // Returns the columns in which the middle row's block has since been repriced, automated or paved.
 fn changed_columns(page: BrowserTab) -> List<Int> {
   page.press_in(css("canvas"), "0")
   List.filled_by(7, column => column).filter(column => {
-    point_to(page, middle_of(column), curb_y)
+    point_to(page, column_x(column), curb_y)
     page.texts(css(".tag:has(.fullness) :is(.price:not(.automatic), .fullness)"))
       != ["$5", "All gardens"]
   })
@@ -123,19 +129,19 @@ test "a finger's stroke is kept, unless a second lands within 0.3 seconds and ma
     for time_down in [0ms, 100ms, 299ms, 301ms, 1s] {
       start_afresh(page)
       for button in buttons { page.click(button) }
-      land(page, middle_of(1), curb_y)
-      slide(page, middle_of(2), curb_y)
+      land(page, column_x(1), curb_y)
+      slide(page, column_x(2), curb_y)
       wait(time_down)
-      slide(page, middle_of(3), curb_y)
+      slide(page, column_x(3), curb_y)
       match end {
         :lifted => page.finger_up()
         :interrupted => page.cancel_touch()
         :pinched => {
           // Each finger crosses another block, and the first goes on once it's alone again.
-          land(page, middle_of(4), curb_y, finger: 2)
-          slide(page, middle_of(6), curb_y, finger: 2)
+          land(page, column_x(4), curb_y, finger: 2)
+          slide(page, column_x(6), curb_y, finger: 2)
           page.finger_up(finger: 2)
-          slide(page, middle_of(0), curb_y)
+          slide(page, column_x(0), curb_y)
           page.finger_up()
         }
       }
@@ -152,15 +158,6 @@ test "a finger's stroke is kept, unless a second lands within 0.3 seconds and ma
 //
 // Places here are pixels from the window's top left corner.
 
-// Every block is automatic, and the $2 brush is in hand.
-fn open_phone() -> BrowserTab {
-  page = open_town(has_touch_screen: true)
-  page.resize(390, 844)
-  for button in ["Automatic", "Paint all", "Price"] { page.click(button) }
-  wait(200ms)
-  page
-}
-
 fn touch(page: BrowserTab, finger: Int, at: (F64, F64)) {
   page.finger_down(css("main"), at.0, at.1, finger: finger)
 }
@@ -176,7 +173,7 @@ fn is_as_kept(page: BrowserTab) -> Bool {
 
 test "a pinch with a finger on Zoom out zooms, and none with a finger under the map paints" {
   set_time_limit(10m)
-  page = open_phone()
+  page = open_automatic_town(is_phone: true)
   keep_as(page, "Kept")
   for tool in ["Price", "Garden"] {
     for (other, is_on_the_map) in [((330.0, 290.0), true), ((330.0, 325.0), false)] {
@@ -210,7 +207,7 @@ fn landing_places(page: BrowserTab) -> List<(F64, F64)> {
 
 test "a pinch changes no plan wherever its other finger lands, and zooms if that's on the map" {
   set_time_limit(15m)
-  page = open_phone()
+  page = open_automatic_town(is_phone: true)
   keep_as(page, "Kept")
   page.scroll_by(css("h1"), 0.0, -2000.0)
   map = page.bounding_box(css("canvas"))
@@ -235,7 +232,7 @@ test "a pinch changes no plan wherever its other finger lands, and zooms if that
 
 test "a pinch paints nothing until both fingers have lifted, even by a tap" {
   set_time_limit(5m)
-  page = open_phone()
+  page = open_automatic_town(is_phone: true)
   touch(page, 1, (150.0, 150.0))
   page.finger_down("Paint all", 20.0, 20.0, finger: 2)
   page.finger_up()
@@ -256,7 +253,7 @@ test "a pinch paints nothing until both fingers have lifted, even by a tap" {
 
 test "a pinch lasts while its first finger is down, even if that's off the map" {
   set_time_limit(5m)
-  page = open_phone()
+  page = open_automatic_town(is_phone: true)
   page.finger_down(css("h1"), 20.0, 10.0, finger: 2)
   wait(50ms)
   touch(page, 1, (150.0, 150.0))
@@ -272,7 +269,7 @@ test "a pinch lasts while its first finger is down, even if that's off the map" 
 
 test "two fingers that land and lift without moving don't press Paint all" {
   set_time_limit(5m)
-  page = open_phone()
+  page = open_automatic_town(is_phone: true)
   box = page.bounding_box("Paint all")
   places = [(150.0, 150.0), (box.x + 20.0, box.y + 20.0)]
   for landing in [[1, 2], [2, 1]] {
@@ -290,7 +287,7 @@ test "two fingers that land and lift without moving don't press Paint all" {
 
 test "a finger that has begun to scroll the page still makes a pinch, until it lifts" {
   set_time_limit(5m)
-  page = open_phone()
+  page = open_automatic_town(is_phone: true)
   touch(page, 2, (200.0, 700.0))
   drag(page, 2, (200.0, 660.0))
   for (is_scrolling, left) in [(true, 35), (false, 32)] {
@@ -304,7 +301,7 @@ test "a finger that has begun to scroll the page still makes a pinch, until it l
 
 test "a tap on Zoom in only zooms, and one finger paints while a thumb rests on the panel" {
   set_time_limit(5m)
-  page = open_phone()
+  page = open_automatic_town(is_phone: true)
   page.tap("Zoom in")
   wait(400ms)
   expect page.is_enabled("Zoom out") and page.count(css(".price.automatic")) == 35

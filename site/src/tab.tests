@@ -1,7 +1,9 @@
 // Helpers for the tests that open the page. Places are in meters from downtown's northwest
 // junction.
 import test_tabs { BrowserTab, TestColor, css, open_blank_tab, wait }
-import ./rules/streets { Lane, Space }
+import ./rules/streets { Block, Lane, Space }
+
+// ## Opening the page
 
 // The town opens paused, so it matches `World(1)` until a test presses Play. The GPU is drawn in
 // software, so it only draws when a test calls `look`.
@@ -17,6 +19,33 @@ pub fn open_town(has_touch_screen: Bool = false) -> BrowserTab {
   wait(300ms)
   tab
 }
+
+// It has a touch screen, every block is automatic, and the $2 brush is in hand.
+pub fn open_automatic_town(is_phone: Bool = false) -> BrowserTab {
+  tab = open_town(has_touch_screen: true)
+  if is_phone { tab.resize(390, 844) }
+  paint_all(tab, "Automatic")
+  tab.click("Price")
+  wait(200ms)
+  tab
+}
+
+// The labels are on the map again by the time that this returns.
+pub fn reopen(tab: BrowserTab) {
+  tab.reload()
+  wait(300ms)
+}
+
+// Returns just what the page saved for a plan before there was a lowest price. `charge` is every
+// block's, as JSON.
+pub fn saved_long_ago(name: Str, charge: Str) -> Text {
+  charges = List.filled(35, Text(charge)).join(",")
+  gardens = List.filled(980, Text("false")).join(",")
+  plan = `{"charges":[` + charges + `],"gardens":[` + gardens + `],"target":85}`
+  `{"name":"` + name + `","plan":` + plan + `}`
+}
+
+// ## The picture
 
 pub fn look(tab: BrowserTab) {
   tab.set_gpu_drawing(true)
@@ -64,9 +93,25 @@ pub fn color_by(tab: BrowserTab, space: Space, aside: F64) -> TestColor {
 // channels.
 pub fn paleness(color: TestColor) -> Int { min(color.r, min(color.g, color.b)) }
 
+// ## Using the map and the tools
+
+pub fn middle_of(block: Block) -> (F64, F64) {
+  (72.0 * F64(block % 7) + 36.0, 72.0 * F64(block / 7) + 36.0)
+}
+
+pub fn north_curb_of(block: Block) -> (F64, F64) {
+  (x, y) = middle_of(block)
+  (x, y - 31.0)
+}
+
 pub fn point_to(tab: BrowserTab, x: F64, y: F64) {
   (across, down) = pixel_of(tab, x, y)
   tab.point_at(css("canvas"), across, down)
+}
+
+pub fn point_to_block(tab: BrowserTab, block: Block) {
+  (x, y) = middle_of(block)
+  point_to(tab, x, y)
 }
 
 pub fn land(tab: BrowserTab, x: F64, y: F64, finger: Int = 1) {
@@ -86,7 +131,39 @@ pub fn sweep(tab: BrowserTab, from: (F64, F64), to: (F64, F64)) {
   tab.pointer_up()
 }
 
-// `brush` is a tool's label, or a price's while the Price tool is in hand.
+pub fn click_map(tab: BrowserTab, at: (F64, F64)) { sweep(tab, at, at) }
+
+// Drags across the block both ways, and so over all four of its curbs.
+pub fn sweep_curbs(tab: BrowserTab, block: Block) {
+  (x, y) = middle_of(block)
+  sweep(tab, (x - 31.0, y), (x + 31.0, y))
+  sweep(tab, (x, y - 31.0), (x, y + 31.0))
+}
+
+pub type Hand = mouse | finger | keys
+
+pub fn use_tool(tab: BrowserTab, block: Block, hand: Hand = :mouse) {
+  (x, y) = middle_of(block)
+  match hand {
+    :mouse => click_map(tab, (x, y))
+    :finger => {
+      land(tab, x, y)
+      tab.finger_up()
+    }
+    :keys => {
+      // The cursor goes to the northwest corner, and then three steps for each block.
+      (column, row) = (block % 7, block / 7)
+      tab.focus(css("canvas"))
+      for (arrow, count) in [("left", 18), ("up", 12), ("right", 3 * column), ("down", 3 * row)] {
+        for _ in 0..count { tab.press(arrow) }
+      }
+
+      tab.press("enter")
+    }
+  }
+}
+
+// `brush` is the label of a tool, or of a setting of the one that's in hand, such as a price.
 pub fn paint_all(tab: BrowserTab, brush: Str) {
   tab.click(brush)
   tab.click("Paint all")
@@ -97,9 +174,30 @@ pub fn keep_as(tab: BrowserTab, name: Str) {
   tab.press("enter")
 }
 
+// ## Reading the page
+
 pub fn plan_names(tab: BrowserTab) -> List<Text> { tab.texts(css(".plans .name")) }
 
 // A block that's free and not automatic has no tag, and isn't counted.
 pub fn blocks_costing(tab: BrowserTab, price: Str) -> Int {
   tab.texts(css(".price")).count(shown => shown == price)
+}
+
+pub data PastHour { found_space: Text, gave_up: Text, priced_out: Text, walk: Text, takings: Text }
+
+pub fn past_hour(tab: BrowserTab) -> PastHour {
+  [found_space, gave_up, priced_out, walk, takings] =
+    tab.texts(css(".figure")) else panic("the past hour has five figures")
+  PastHour { found_space, gave_up, priced_out, walk, takings }
+}
+
+// Returns how many found a space, gave up and were priced out.
+pub fn PastHour.endings(self) -> List<Text> { [@found_space, @gave_up, @priced_out] }
+
+pub data Cars { circling: Text, visiting: Text, through: Text, parked: Text }
+
+pub fn cars_now(tab: BrowserTab) -> Cars {
+  [circling, visiting, through, parked] =
+    tab.texts(css(".key b")) else panic("the panel counts four kinds of car")
+  Cars { circling, visiting, through, parked }
 }

@@ -1,9 +1,11 @@
 import test_tabs { BrowserTab, css, wait }
+import ./rules/helpers { city_hall, library, market, southeast_corner, southwest_corner, theater }
 import ./rules/streets { Block, Heading }
 import ./story { Story }
 import ./tab {
-  blocks_costing, brightness, color_by, color_of, land, look, open_town, pixel_of, point_to, slide,
-  sweep,
+  blocks_costing, brightness, click_map, color_by, color_of, land, look, middle_of,
+  open_automatic_town, open_town, paint_all, past_hour, pixel_of, place_in, point_to,
+  point_to_block, slide, sweep, use_tool,
 }
 import ./world { World }
 
@@ -17,10 +19,11 @@ test "a drag paints its price on the blocks that it crosses" {
   page.click("$1")
   sweep(page, (468.0, 108.0), (468.0, 110.0))
   page.click("Automatic")
-  sweep(page, (396.0, 36.0), (396.0, 36.0))
-  point_to(page, 36.0, 324.0)
+  click_map(page, (396.0, 36.0))
+  point_to_block(page, southwest_corner)
   expect page.texts(css(".price")) == ["$8", "$8", "$1"]
-  taken = World(1).study.yours.town.spots[28 * 28..29 * 28].count(spot => spot.car is not none)
+  spots = World(1).study.yours.town.spots[southwest_corner * 28..(southwest_corner + 1) * 28]
+  taken = spots.count(spot => spot.car is not none)
   expect page.texts(css(".fullness")) == ["{(F64(taken) / 0.28).to_fixed(0)}% full"]
 
   tag = page.bounding_boxes(css(".price"))[2]
@@ -55,18 +58,17 @@ test "automatic prices rise at City Hall and stay at nothing in a quiet corner" 
   // That's six reviews, from 11:40 to 12:30.
   page.click("Skip an hour")
   prices = page.texts(css(".price.automatic"))
-  expect (prices.size, prices[8], prices[28]) == (35, "$1.50", "Free")
+  expect (prices.size, prices[city_hall], prices[southwest_corner]) == (35, "$1.50", "Free")
 
   page.click("Price")
-  page.click("Free")
-  page.click("Paint all")
+  paint_all(page, "Free")
   expect page.count(css(".price")) == 0
 }
 
 // Every block is automatic from $2, and an hour has been skipped.
 fn hour_after_two_dollars(lowest: Str) -> BrowserTab {
   page = open_town()
-  for brush in ["$2", "Automatic"] { tab.paint_all(page, brush) }
+  for brush in ["$2", "Automatic"] { paint_all(page, brush) }
   page.type("Lowest price", lowest)
   page.click("Skip an hour")
   page
@@ -78,24 +80,22 @@ test "quiet blocks rest at the lowest price, and go on down when it's lowered" {
   prices = page.texts(css(".price.automatic"))
   expect blocks_costing(page, "$1") == 25 and prices.all(price => price.starts_with("$"))
 
-  // These are the Library, the Theater, the Market and City Hall.
-  expect [22, 12, 25, 8].map(block => prices[block]) == ["$1", "$1", "$3", "$3.50"]
-  past_hour = page.texts(css(".figure"))
-  expect past_hour[..3] == ["180", "5", "87"] and past_hour[4] == "$688"
+  expect [library, theater, market, city_hall].map(block => prices[block])
+    == ["$1", "$1", "$3", "$3.50"]
+  expect past_hour(page).endings() == ["180", "5", "87"] and past_hour(page).takings == "$688"
 
   page.type("Lowest price", "25")
   expect page.texts(css(".price.automatic")) == prices
   page.click("Skip an hour")
   expect blocks_costing(page, "25¢") == 23 and blocks_costing(page, "Free") == 0
-  expect page.texts(css(".price.automatic"))[25] == "$4.50"
+  expect page.texts(css(".price.automatic"))[market] == "$4.50"
 }
 
 test "with the lowest price at Free, quiet blocks slide all the way down" {
   set_time_limit(10m)
   page = hour_after_two_dollars("0")
-  past_hour = page.texts(css(".figure"))
   expect blocks_costing(page, "50¢") == 23
-  expect past_hour[..3] == ["182", "5", "83"] and past_hour[4] == "$685"
+  expect past_hour(page).endings() == ["182", "5", "83"] and past_hour(page).takings == "$685"
   page.click("Skip an hour")
   expect blocks_costing(page, "Free") == 23
 }
@@ -112,26 +112,26 @@ test "free blocks that are made automatic start at the lowest price" {
   page.click("Skip an hour")
   prices = page.texts(css(".price.automatic"))
   expect blocks_costing(page, "$1") == 25 and prices.all(price => price.starts_with("$"))
-  expect (prices[25], prices[8]) == ("$2.50", "$2.50")
-  past_hour = page.texts(css(".figure"))
-  expect past_hour[..3] == ["201", "6", "49"] and past_hour[4] == "$497"
+  expect (prices[market], prices[city_hall]) == ("$2.50", "$2.50")
+  expect past_hour(page).endings() == ["201", "6", "49"] and past_hour(page).takings == "$497"
 }
 
 test "neither the lowest price nor the Automatic tool lifts a block that's automatic already" {
   set_time_limit(10m)
   page = open_town()
-  for brush in ["50¢", "Automatic"] { tab.paint_all(page, brush) }
+  for brush in ["50¢", "Automatic"] { paint_all(page, brush) }
   page.type("Lowest price", "200")
   expect blocks_costing(page, "50¢") == 35
   for button in ["Price", "Free"] { page.click(button) }
-  sweep(page, (468.0, 324.0), (468.0, 324.0))
-  tab.paint_all(page, "Automatic")
+  use_tool(page, southeast_corner)
+  paint_all(page, "Automatic")
   expect blocks_costing(page, "50¢") == 34 and blocks_costing(page, "$2") == 1
 
   // City Hall is full at all six reviews, and the two southern corners are quiet.
   page.click("Skip an hour")
   prices = page.texts(css(".price.automatic"))
-  expect [8, 28, 34].map(block => prices[block]) == ["$2", "50¢", "$2"]
+  expect [city_hall, southwest_corner, southeast_corner].map(block => prices[block])
+    == ["$2", "50¢", "$2"]
 }
 
 test "the keys alone take the lowest price from Free up to $2 and back" {
@@ -158,8 +158,7 @@ test "the keys alone take the lowest price from Free up to $2 and back" {
 test "a painted price is still there after the town has run, hurried and skipped an hour" {
   set_time_limit(5m)
   page = open_town()
-  page.click("$5")
-  page.click("Paint all")
+  paint_all(page, "$5")
   page.click("Skip an hour")
   page.click("Fast")
   wait(1600ms)
@@ -171,17 +170,16 @@ test "a painted price is still there after the town has run, hurried and skipped
 test "a tap changes only its own block, and choosing, pointing and following change none" {
   set_time_limit(5m)
   page = open_town()
-  page.click("$5")
-  page.click("Paint all")
+  paint_all(page, "$5")
   page.click("$1")
-  point_to(page, 108.0, 108.0)
+  point_to_block(page, city_hall)
   page.click("Automatic")
   page.type("Target", "60")
-  sweep(page, (324.0, 252.0), (324.0, 252.0))
+  use_tool(page, market)
   page.click("Garden")
   sweep(page, (293.0, 108.0), (355.0, 108.0))
   page.click("Follow")
-  sweep(page, (180.0, 180.0), (180.0, 180.0))
+  click_map(page, (180.0, 180.0))
   sweep(page, (180.0, 180.0), (260.0, 180.0))
   expect page.texts(css(".price")) == List.filled(35, Text("$5"))
   expect page.count(css(".price.automatic")) == 1
@@ -216,7 +214,8 @@ fn count_green(page: BrowserTab, block: Block, curb: Heading) -> Int {
 test "a pinch zooms and paints nothing, and then a tap paints the block that it's on" {
   set_time_limit(10m)
   page = open_town(has_touch_screen: true)
-  (x, y) = pixel_of(page, 324.0, 252.0)
+  (east, south) = middle_of(market)
+  (x, y) = pixel_of(page, east, south)
   page.finger_down(css("canvas"), x - 30.0, y)
   page.finger_down(css("canvas"), x + 30.0, y, finger: 2)
   page.finger_move(css("canvas"), x - 90.0, y)
@@ -230,13 +229,6 @@ test "a pinch zooms and paints nothing, and then a tap paints the block that it'
   page.finger_down(css("canvas"), x + 100.0, y)
   page.finger_up()
   expect page.texts(css(".tag:has(.price) .landmark")) == ["Market"]
-}
-
-// Every block is automatic, and the $2 brush is in hand.
-fn open_automatic_town() -> BrowserTab {
-  page = open_town(has_touch_screen: true)
-  for button in ["Automatic", "Paint all", "Price", "$2"] { page.click(button) }
-  page
 }
 
 // A finger slides along the north curbs of blocks 5 and 6. Then a second lands, and they spread.
@@ -333,7 +325,7 @@ test "a block that's zoomed away from a resting pointer is no longer pointed at"
   set_time_limit(5m)
   page = open_town()
   page.focus(css("canvas"))
-  point_to(page, 108.0, 108.0)
+  point_to_block(page, city_hall)
   expect page.texts(css(".tag:has(.fullness) .landmark")) == ["City Hall"]
   page.press("+")
   expect page.count(css(".fullness")) == 1
@@ -365,7 +357,8 @@ test "however the map has moved, a click paints the block that's shown as pointe
     expect page.count(css(".price")) == 1
     expect page.count(css(".tag:has(.fullness) .price")) == 1
 
-    for button in ["Free", "Paint all", "$2"] { page.click(button) }
+    paint_all(page, "Free")
+    page.click("$2")
     page.focus(css("canvas"))
   }
 }
@@ -379,8 +372,8 @@ test "a click on a car shows its driver's story, door and memory of spaces" {
 
   page = open_town()
   page.click("Follow")
-  (x, y) = tab.place_in(car.trip.lane(), car.trip.along - car.speed, 1.8)
-  sweep(page, (x, y), (x, y))
+  (x, y) = place_in(car.trip.lane(), car.trip.along - car.speed, 1.8)
+  click_map(page, (x, y))
   expect page.texts(css(".driver h2")) == [Story.of(car).name]
   expect page.is_visible(
     "Circling, after {car.trip.leg()} blocks. Will give up at {errand.patience}."
@@ -411,7 +404,8 @@ test "a click on a car shows its driver's story, door and memory of spaces" {
 test "soon after every block is painted $8, someone who's circling is going back for a space" {
   set_time_limit(5m)
   page = open_town()
-  for button in ["$8", "Paint all", "Fast"] { page.click(button) }
+  paint_all(page, "$8")
+  page.click("Fast")
   wait(1s)
   for button in ["Pause", "Follow", "Find someone circling"] { page.click(button) }
   for _ in 0..20 {

@@ -1,5 +1,5 @@
 import test_tabs { BrowserTab, css }
-import ../tab { open_town, sweep }
+import ../tab { click_map, open_town }
 
 with test_tabs
 
@@ -34,11 +34,11 @@ test "a through driver has a card too, and a click where there's no car takes it
   set_time_limit(5m)
   page = open_town()
   page.click("Follow")
-  sweep(page, (72.0, 0.0), (72.0, 0.0))
+  click_map(page, (72.0, 0.0))
   expect page.texts(css(".driver :is(h2, p)"))
     == ["Carmen", "Has no errand downtown.", "Passing through."]
   page.click("Skip an hour")
   expect page.texts(css(".driver :is(h2, p)")) == ["Carmen", "Has no errand downtown.", "Gone."]
-  sweep(page, (252.0, 180.0), (252.0, 180.0))
+  click_map(page, (252.0, 180.0))
   expect page.count(css(".driver")) == 0
 }

@@ -1,38 +1,11 @@
 import test_tabs { BrowserTab, css, wait }
-import ../tab { blocks_costing, keep_as, land, open_town, paint_all, sweep }
+import ../rules/helpers { city_hall, library, market, theater }
+import ../tab { Hand, blocks_costing, keep_as, open_town, paint_all, reopen, use_tool }
 
 with test_tabs
 
 // Returns the notice's first sentence, if it shows.
 fn notice(page: BrowserTab) -> List<Text> { page.texts(css(".under-lowest b")) }
-
-const city_hall = 8
-const theater = 12
-const library = 22
-const market = 25
-
-type Hand = mouse | finger | keys
-
-fn use_tool(page: BrowserTab, hand: Hand, block: Int) {
-  (column, row) = (block % 7, block / 7)
-  (x, y) = (72.0 * F64(column) + 36.0, 72.0 * F64(row) + 36.0)
-  match hand {
-    :mouse => sweep(page, (x, y), (x, y))
-    :finger => {
-      land(page, x, y)
-      page.finger_up()
-    }
-    :keys => {
-      // The cursor goes to the northwest corner, and then three steps for each block.
-      page.focus(css("canvas"))
-      for (arrow, count) in [("left", 18), ("up", 12), ("right", 3 * column), ("down", 3 * row)] {
-        for _ in 0..count { page.press(arrow) }
-      }
-
-      page.press("enter")
-    }
-  }
-}
 
 fn landmark_prices(page: BrowserTab) -> List<Text> {
   page.texts(css(".tag:has(.landmark) .price.automatic"))
@@ -43,22 +16,22 @@ test "a block that was automatic already is said to be under the lowest price, u
   page = open_town(has_touch_screen: true)
   for (button, block) in [("$3", market), ("50¢", library), ("Automatic", theater)] {
     page.click(button)
-    use_tool(page, :mouse, block)
+    use_tool(page, block)
   }
 
   page.type("Lowest price", "100")
   hand = each(Hand.mouse, :finger, :keys)
-  for block in [city_hall, theater, library, market] { use_tool(page, hand, block) }
+  for block in [city_hall, theater, library, market] { use_tool(page, block, hand: hand) }
   expect landmark_prices(page) == ["$1", "Free", "$1", "$3"]
   expect page.texts(css(".under-lowest")) == [
     "1 block is under the lowest price. To start it afresh, paint it Free and make it automatic again.",
   ]
 
   for button in ["Price", "50¢"] { page.click(button) }
-  use_tool(page, :mouse, theater)
+  use_tool(page, theater)
   expect notice(page) == []
   page.click("Automatic")
-  use_tool(page, :mouse, theater)
+  use_tool(page, theater)
   expect landmark_prices(page) == ["$1", "$1", "$1", "$3"] and notice(page) == []
 }
 
@@ -69,8 +42,7 @@ test "a plan lifts no automatic block, and the page counts those under its lowes
   keep_as(page, "Auto")
   page.type("Lowest price", "200")
   keep_as(page, "Two dollars")
-  page.reload()
-  wait(300ms)
+  reopen(page)
 
   for name in ["Auto", "Two dollars"] { page.click("Put on the map: {name}") }
   expect blocks_costing(page, "Free") == 35
