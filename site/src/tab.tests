@@ -1,7 +1,7 @@
 // Helpers for the tests that open the page. Places are in meters from downtown's northwest
 // junction.
 import test_tabs { BrowserTab, TestColor, css, open_blank_tab, wait }
-import ./rules/streets { Block, Lane, Space }
+import ./rules/streets { Block, Heading, Lane, Space }
 
 // ## Opening the page
 
@@ -87,6 +87,12 @@ pub fn color_in(tab: BrowserTab, lane: Lane, along: Int, aside: F64) -> TestColo
 
 pub fn color_by(tab: BrowserTab, space: Space, aside: F64) -> TestColor {
   color_in(tab, streets.lane_of(space), streets.along_of(space), aside)
+}
+
+// Counts the green spaces of a curb. A flower may hide a garden's green.
+pub fn count_green(tab: BrowserTab, block: Block, curb: Heading) -> Int {
+  colors = List.filled_by(7, slot => color_by(tab, streets.space_at(block, curb, slot), 5.1))
+  colors.count(color => color.g > Int(color.r) + 25 and color.g > Int(color.b) + 25)
 }
 
 // A parked car is pale, while asphalt is dark, and a thread over it is strong in only some

@@ -1,11 +1,10 @@
+// What each tool and its settings do to the town. How a press reaches a tool is tested in
+// pointing.tests and touch.tests.
 import test_tabs { BrowserTab, css, wait }
 import ./rules/helpers { city_hall, library, market, southeast_corner, southwest_corner, theater }
-import ./rules/streets { Block, Heading }
-import ./story { Story }
 import ./tab {
-  blocks_costing, brightness, click_map, color_by, color_of, land, look, middle_of,
-  open_automatic_town, open_town, paint_all, past_hour, pixel_of, place_in, point_to,
-  point_to_block, slide, sweep, use_tool,
+  blocks_costing, brightness, click_map, color_of, count_green, look, open_town, paint_all,
+  past_hour, pixel_of, point_to_block, sweep, use_tool,
 }
 import ./world { World }
 
@@ -203,214 +202,4 @@ test "a garden grows on a curb once its cars have left, and can be paved over" {
   expect count_green(page, 5, :east) == 0
   expect count_green(page, 7, :south)
     <= spots[7 * 28 + 7..7 * 28 + 14].count(spot => spot.car is none)
-}
-
-// Counts the green spaces of a curb. A flower may hide a garden's green.
-fn count_green(page: BrowserTab, block: Block, curb: Heading) -> Int {
-  colors = List.filled_by(7, slot => color_by(page, streets.space_at(block, curb, slot), 5.1))
-  colors.count(color => color.g > Int(color.r) + 25 and color.g > Int(color.b) + 25)
-}
-
-test "a pinch zooms and paints nothing, and then a tap paints the block that it's on" {
-  set_time_limit(10m)
-  page = open_town(has_touch_screen: true)
-  (east, south) = middle_of(market)
-  (x, y) = pixel_of(page, east, south)
-  page.finger_down(css("canvas"), x - 30.0, y)
-  page.finger_down(css("canvas"), x + 30.0, y, finger: 2)
-  page.finger_move(css("canvas"), x - 90.0, y)
-  page.finger_move(css("canvas"), x + 90.0, y, finger: 2)
-  page.finger_up(finger: 2)
-  page.finger_move(css("canvas"), x - 90.0, y + 20.0)
-  page.finger_up()
-  expect page.count(css(".price")) == 0
-
-  // Before the pinch, this would have been on the next block.
-  page.finger_down(css("canvas"), x + 100.0, y)
-  page.finger_up()
-  expect page.texts(css(".tag:has(.price) .landmark")) == ["Market"]
-}
-
-// A finger slides along the north curbs of blocks 5 and 6. Then a second lands, and they spread.
-fn slide_and_pinch(page: BrowserTab, gap: Duration) {
-  land(page, 380.0, 4.0)
-  slide(page, 470.0, 4.0)
-  wait(gap)
-  land(page, 440.0, 60.0, finger: 2)
-  slide(page, 300.0, 200.0, finger: 2)
-  slide(page, 480.0, 100.0)
-  page.finger_up(finger: 2)
-  page.finger_up()
-  wait(1s)
-  expect not page.is_disabled("Zoom out")
-  page.press_in(css("canvas"), "0")
-}
-
-test "a pinch whose first finger slides before the second lands paints and plants nothing" {
-  set_time_limit(10m)
-  page = open_automatic_town()
-  slide_and_pinch(page, 100ms)
-  expect page.count(css(".price.automatic")) == 35
-
-  page.click("Garden")
-  slide_and_pinch(page, 100ms)
-  wait(2s)
-  look(page)
-  expect count_green(page, 5, :east) == 0 and count_green(page, 6, :east) == 0
-
-  slide_and_pinch(page, 1s)
-  wait(2s)
-  look(page)
-  expect count_green(page, 6, :east) >= 5
-}
-
-test "a second finger that lands a second late ends the stroke, and what was painted stays" {
-  set_time_limit(5m)
-  page = open_automatic_town()
-  slide_and_pinch(page, 1s)
-  expect page.texts(css(".price:not(.automatic)")) == ["$2", "$2"]
-  expect page.texts(css(".price"))[5..7] == ["$2", "$2"]
-}
-
-test "a flick paints all three blocks that it crosses, and a pinch just after it paints none" {
-  set_time_limit(5m)
-  page = open_automatic_town()
-  land(page, 36.0, 36.0)
-  slide(page, 180.0, 36.0)
-  wait(100ms)
-  page.finger_up()
-  expect page.texts(css(".price"))[..4] == ["$2", "$2", "$2", "Free"]
-
-  // The flick's own 0.3 seconds run out in the middle of this.
-  wait(100ms)
-  slide_and_pinch(page, 290ms)
-  expect page.count(css(".price.automatic")) == 32
-}
-
-test "a mouse paints at once, and a resting finger without being lifted" {
-  set_time_limit(5m)
-  page = open_automatic_town()
-  point_to(page, 36.0, 36.0)
-  page.pointer_down()
-  point_to(page, 108.0, 36.0)
-  expect page.count(css(".price.automatic")) == 33
-  page.pointer_up()
-
-  // The stroke keeps the price that it was made with.
-  land(page, 180.0, 36.0)
-  slide(page, 252.0, 36.0)
-  page.press_in("$5", "enter")
-  wait(400ms)
-  expect page.texts(css(".price"))[..5] == ["$2", "$2", "$2", "$2", "Free"]
-  slide(page, 324.0, 36.0)
-  expect page.texts(css(".price"))[..6] == ["$2", "$2", "$2", "$5", "$5", "Free"]
-}
-
-test "a drag that runs off a zoomed map paints no block that's out of sight" {
-  set_time_limit(5m)
-  page = open_town()
-  page.click("Zoom in")
-  page.click("Zoom in")
-
-  // The map shows three blocks across. This goes from the middle one, and on over the panel.
-  (x, y) = pixel_of(page, 252.0, 180.0)
-  page.point_at(css("canvas"), x, y)
-  page.pointer_down()
-  page.point_at(css("canvas"), -320.0, y)
-  page.pointer_up()
-  expect page.count(css(".price")) == 2
-}
-
-test "a block that's zoomed away from a resting pointer is no longer pointed at" {
-  set_time_limit(5m)
-  page = open_town()
-  page.focus(css("canvas"))
-  point_to_block(page, city_hall)
-  expect page.texts(css(".tag:has(.fullness) .landmark")) == ["City Hall"]
-  page.press("+")
-  expect page.count(css(".fullness")) == 1
-  expect page.count(css(".tag:has(.fullness) .landmark")) == 0
-}
-
-type MapMove = zoom_in | zoom_out | wheel_out | resize
-
-test "however the map has moved, a click paints the block that's shown as pointed at" {
-  set_time_limit(10m)
-  page = open_town()
-  page.focus(css("canvas"))
-  for move in MapMove.all {
-    page.press("0")
-    page.press("+")
-    page.press("+")
-    page.point_at(css("canvas"), 101.0, 100.0)
-    page.point_at(css("canvas"), 100.0, 100.0)
-    match move {
-      :zoom_in => for _ in 0..3 { page.press("+") }
-      :zoom_out => page.press("0")
-      :wheel_out => for _ in 0..4 { page.scroll_by(css("canvas"), 0.0, 300.0) }
-      :resize => page.resize(900, 760)
-    }
-
-    wait(200ms)
-    page.pointer_down()
-    page.pointer_up()
-    expect page.count(css(".price")) == 1
-    expect page.count(css(".tag:has(.fullness) .price")) == 1
-
-    paint_all(page, "Free")
-    page.click("$2")
-    page.focus(css("canvas"))
-  }
-}
-
-test "a click on a car shows its driver's story, door and memory of spaces" {
-  set_time_limit(10m)
-  car = World(1).study.yours.town.cars.first_where(
-    found => found.stage is :driving(:circling) and found.trip.along > 300 and found.trip.leg() > 8
-  ) else panic("someone is always circling")
-  errand = car.driver.errand else panic("only visitors circle")
-
-  page = open_town()
-  page.click("Follow")
-  (x, y) = place_in(car.trip.lane(), car.trip.along - car.speed, 1.8)
-  click_map(page, (x, y))
-  expect page.texts(css(".driver h2")) == [Story.of(car).name]
-  expect page.is_visible(
-    "Circling, after {car.trip.leg()} blocks. Will give up at {errand.patience}."
-  )
-
-  expect page.texts(css(".driver li"))
-    == ["Door", "Within their walk", "Taken", "Would do", "Too far", "Too pricey"]
-
-  look(page)
-  door = color_by(page, errand.door, 11.2)
-  expect brightness(color_of(page, x, y)) > 240
-  expect door.r > 240 and door.g > 200 and door.b < 130
-  for space in 0..streets.space_count by 9 {
-    is_known = car.trip.sightings.any(seen => seen.space == space)
-    is_by_the_car = streets.lane_of(space).middle() == car.trip.lane().middle()
-    if not is_by_the_car { expect (color_by(page, space, 5.1).b > 135) == is_known }
-  }
-
-  page.click("Price")
-  expect page.count(css(".driver")) == 0
-  page.click("Follow")
-  page.click("Find someone circling")
-  expect page.has_text(css(".status-line"), "Circling")
-  page.click("Stop following")
-  expect page.count(css(".driver")) == 0
-}
-
-test "soon after every block is painted $8, someone who's circling is going back for a space" {
-  set_time_limit(5m)
-  page = open_town()
-  paint_all(page, "$8")
-  page.click("Fast")
-  wait(1s)
-  for button in ["Pause", "Follow", "Find someone circling"] { page.click(button) }
-  for _ in 0..20 {
-    if page.has_text(css(".status-line"), "Circling") { page.click("Find someone circling") }
-  }
-
-  expect page.has_text(css(".status-line"), "Going back for a space, after")
 }
