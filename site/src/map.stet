@@ -5,15 +5,16 @@ import graphics
 import shading { vec2 }
 import extra/zoomable/buttons
 import ./brush
+import ./cursor
 import ./panel/tags { Tags }
 import ./pointing
 import ./scene/scene { Scene }
 import ./session
 import ./tools
+import ./viewport
 
 var screen: HTMLCanvasElement? = none
 var has_gpu: Bool? = none
-live shown = pointing.camera.shown()
 live pointed_at = if pointing.place is some(at) { brush.block_under(at) } else { none }
 
 // A browser may take its GPU away, as after a long sleep, and then have none for a while. The world
@@ -42,8 +43,13 @@ task play {
     session.advance(min(now - last_frame, 100.0) / 1000.0)
     last_frame = now
     graphics.resize_to_display(canvas)
-    pointing.resize(vec2(F32(max(canvas.client_width, 1)), F32(max(canvas.client_height, 1))))
-    town.draw(canvas, @shown, session.world, tools.marks(pointing.place) + pointing.cursor_marks())
+    viewport.resize(vec2(F32(max(canvas.client_width, 1)), F32(max(canvas.client_height, 1))))
+    town.draw(
+      canvas,
+      viewport.shown,
+      session.world,
+      tools.marks(pointing.place) + cursor.to_marks(),
+    )
   }
 }
 
@@ -60,13 +66,13 @@ pub view TownMap() {
       on.pointerleave={pointing.leave()}
       on.wheel={pointing.turn_wheel(event)}
       tabindex="0"
-      on.keydown={pointing.press_key(event)}
-      on.keyup={if event.key == "Tab" { pointing.show_cursor() }}
-      on.blur={pointing.hide_cursor()}
+      on.keydown={cursor.press(event)}
+      on.keyup={if event.key == "Tab" { cursor.show() }}
+      on.blur={cursor.hide()}
       on.contextmenu={event.prevent_default()}
     ></canvas>
     if @has_gpu == true {
-      <Tags camera={@shown} pointed_at={@pointed_at}/>
+      <Tags camera={viewport.shown} pointed_at={@pointed_at}/>
       <ZoomButtons/>
     }
     if @has_gpu == false { <p class="alert">"This page needs WebGPU."</p> }
@@ -84,9 +90,9 @@ view ZoomButtons() {
     on.pointerleave={pointing.leave()}
   >
     <buttons.Buttons
-      can_zoom_in={pointing.camera.can_zoom_in()}
-      can_zoom_out={pointing.camera.can_zoom_out()}
-      on.zoom={pointing.zoom_by(value)}
+      can_zoom_in={viewport.camera.can_zoom_in()}
+      can_zoom_out={viewport.camera.can_zoom_out()}
+      on.zoom={viewport.zoom_by(value)}
     />
   </div>
 }
