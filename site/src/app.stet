@@ -3,7 +3,8 @@ import widgets/dialog
 import widgets/tooltips
 import ./commands
 import ./comparing
-import ./dialogs
+import ./double_clicks
+import ./fingers
 import ./map { TownMap }
 import ./panel/help { Help }
 import ./panel/panel { Panel }
@@ -16,13 +17,10 @@ view Page() {
   <main
     class="dark"
     on.keydown={commands.press(event)}
-    on.pointerdown={
-      pointing.land_finger(event)
-      dialogs.press(event)
-    }
+    on.pointerdown={if not map.hears(event) { pointing.press(event, :elsewhere) }}
     on.pointerup={
-      pointing.lift_finger(event)
-      dialogs.lift(event)
+      fingers.lift(event)
+      double_clicks.lift(event)
     }
   >
     <Panel/>

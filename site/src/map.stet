@@ -53,13 +53,18 @@ task play {
   }
 }
 
+// Whether the views below pass this press on themselves, so that the page mustn't do it again.
+pub fn hears(press: PointerEvent) -> Bool {
+  browser.event_of(press.handle)?.target_element?.closest("canvas, .zoom") is not none
+}
+
 pub view TownMap() {
   <div class="map">
     <canvas
       role="img"
       aria-label="A map of downtown. Cars that are circling for a space draw orange loops, and through traffic draws blue lines."
       on.mount={@screen = element}
-      on.pointerdown={pointing.press(event)}
+      on.pointerdown={pointing.press(event, :canvas)}
       on.pointermove={pointing.move(event)}
       on.pointerup={pointing.lift(event)}
       on.pointercancel={pointing.cancel(event)}
@@ -79,11 +84,12 @@ pub view TownMap() {
   </div>
 }
 
-// A finger on these is on the map too. Their frame is just the canvas's, so it has the same pixels.
+// A finger on these is on the map too, and a mouse isn't. Their frame is just the canvas's, so it
+// has the same pixels.
 view ZoomButtons() {
   <div
     class="zoom"
-    on.pointerdown={if event.touch { pointing.touch_button(event) }}
+    on.pointerdown={pointing.press(event, if event.touch { :zoom_buttons } else { :elsewhere })}
     on.pointermove={if event.touch { pointing.move(event) }}
     on.pointerup={if event.touch { pointing.lift(event) }}
     on.pointercancel={if event.touch { pointing.cancel(event) }}

@@ -10,14 +10,13 @@ const double_click_reach = 20.0
 var last_click: PointerEvent? = none
 
 // Whether the latest press was a second half.
-var is_ignoring = false
+pub var is_ignoring = false
 
 fn is_in_dialog(event: PointerEvent) -> Bool {
   browser.event_of(event.handle)?.target_element?.closest("dialog") is not none
 }
 
-// A handler for `on.pointerdown` has to ask this itself, since it runs before `press`.
-pub fn is_second_half(press: PointerEvent) -> Bool {
+fn is_second_half(press: PointerEvent) -> Bool {
   first = @last_click else return false
   (across, down) = (press.client_x - first.client_x, press.client_y - first.client_y)
   press.time_stamp - first.time_stamp <= double_click_time
