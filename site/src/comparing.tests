@@ -23,6 +23,7 @@ fn column(page: BrowserTab, number: Int) -> Text {
 const auto =
   "12% | 2,542 | 23 | 359 | 12 | 51 m | $4,589 | 0 | 77% | 89% | 99% | 80% | 79% | 97% | 74% | 93%"
 
+// This is README.md's example.
 test "three plans are compared over the same day, and are the same after a reload" {
   set_time_limit(15m)
   page = open_town()
